@@ -1,0 +1,21 @@
+# Notes
+
+## Open questions about the spec
+- **Which links do the pieces of a split item get?** Each piece gets all of them, since the package
+  can't know which piece means what, and dropping one would be a silent loss. The caller can unlink
+  the rest.
+- **May a cut pair the start of one sequence with the end of the other?** No. A cut keeps the two
+  starts together and the two ends together, so two halves that have swapped places offer no cut
+  between them.
+- **Does an empty range in a selection have to stay inside the grown one?** No. It holds no items, so
+  any range contains it, and a caret on one side doesn't stretch the selection to reach it.
+
+## Rules that must always hold
+1. A link never points at an item that isn't there, and it looks the same from both sides.
+2. Links follow their items through every edit. None is lost unless its item is deleted, and none
+   appears between items that had nothing to do with each other.
+3. Projecting a range gives every item that's linked to it and no other, even where links cross.
+4. A grown selection contains the original, no link leaves it, and no smaller one would do.
+5. Every cut that's offered breaks no link, and every cut that breaks no link is offered.
+6. Splitting at an offered cut and rejoining gives back every item and every link.
+7. A call that's refused changes nothing.
