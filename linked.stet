@@ -3,6 +3,8 @@
 
 pub module
 
+part edits
+
 must only panic explicitly
 
 import ./core/partners { Partners }
@@ -11,14 +13,22 @@ import ./core/rows { are_mirrored, joins }
 
 pub type Side = places.Side
 pub type Link = places.Link
+pub type Span = places.Span
 
 // Why a call was refused. A call that's refused changes nothing.
-pub type Problem = no_such_item(Side, Int)
+pub type Problem =
+  | no_such_item(Side, Int)
+  | no_such_range(Side, Span)
+  | no_pieces
+  | nothing_to_merge
 
 Problem is Shown {
   fn text(self) -> Text {
     match self {
       :no_such_item(side, at) => "the {side} sequence has no item at position {at}"
+      :no_such_range(side, span) => "the {side} sequence has no range {span.start}..{span.end}"
+      :no_pieces => "an item can't be split into no pieces"
+      :nothing_to_merge => "an empty range can't be merged"
     }
   }
 }
@@ -64,6 +74,14 @@ pub fn Linked.new(take left: List<T>, take right: List<T>, links: [Link]) -> Lin
 }
 
 pub fn Linked.items(self, side: Side) -> [T] { @lane(side).items }
+
+// Returns the item itself and not a copy, so it can be changed in place, which keeps its links.
+pub fn Linked.get(self, side: Side, at: Int) -> edit T? {
+  match side {
+    :left => @left.items.get(at)
+    :right => @right.items.get(at)
+  }
+}
 
 pub fn Linked.size(self, side: Side) -> Size { @lane(side).items.size }
 
@@ -165,6 +183,10 @@ pub fn Linked.has_item(self, side: Side, at: Int) -> Bool { 0 <= at < @size(side
 
 fn Linked.check_item(self, side: Side, at: Int) fails Problem {
   if not @has_item(side, at) { fail :no_such_item(side, at) }
+}
+
+fn Linked.check_range(self, side: Side, span: Span) fails Problem {
+  if not span.fits(@size(side)) { fail :no_such_range(side, span) }
 }
 
 fn Linked.lane(self, side: Side) -> read Lane<T> {

@@ -1,5 +1,7 @@
 // The positions on the other side that one item is linked to.
 
+import ./places { Span }
+
 pub type Partners { pub readonly positions: List<Int> = [] }
   claim is_ascending(@positions)
 
@@ -15,6 +17,25 @@ pub fn Partners.new() -> Partners {
   claim result.positions.size == 0
 
   Partners {}
+}
+
+pub fn Partners.union(rows: [Partners]) -> Partners {
+  claim every position: Int {
+    result.holds(position) == any row in rows { row.holds(position) }
+  }
+
+  var positions = List<Int>()
+  for done, row in rows {
+    invariant every position: Int {
+      positions.has(position) == any at in 0..done { rows[at].holds(position) }
+    }
+
+    positions.extend(row.positions)
+  }
+
+  positions.sort()
+  positions.dedup()
+  Partners { positions }
 }
 
 pub spec fn Partners.holds(self, position: Int) -> Bool { @positions.has(position) }
@@ -49,6 +70,51 @@ pub fn Partners.remove(edit self, position: Int) -> Bool {
   if @positions.get(at) != position { return false }
   @positions.remove(at)
   true
+}
+
+// Follows an edit on the other side, where `count` new items have replaced those in `span`.
+pub fn Partners.follow(edit self, span: Span, count: Size) {
+  proved require span.fits(Size.largest()), @is_within(Size.largest())
+  claim @follows(old self, span, count)
+
+  spec before = @positions
+  first = @count_below(span.start)
+  after = @count_below(span.end)
+  shift = count - (span.end - span.start)
+  for done in after..@positions.size {
+    invariant @positions.size == before.size
+    invariant every at, position in @positions {
+      position == before[at] + if after <= at < done { shift } else { 0 }
+    }
+
+    @positions[done] += shift
+  }
+
+  if first < after {
+    prove span.has(before[first]) and before.has(before[first])
+    @positions.replace_range(first, after, List.filled_by(count, i => span.start + i))
+    prove every position in span.start..span.start + count {
+      @positions[first + position - span.start] == position
+    }
+  }
+}
+
+pub spec fn Partners.follows(self, before: Partners, span: Span, count: Int) -> Bool {
+  every position: Int {
+    @holds(position)
+      == if position < span.start {
+        before.holds(position)
+      } else if position < span.start + count {
+        any replaced in span.start..span.end { before.holds(replaced) }
+      } else {
+        before.holds(position - count + (span.end - span.start))
+      }
+  }
+}
+
+// Whether every position is one that a sequence of this size has.
+pub spec fn Partners.is_within(self, size: Int) -> Bool {
+  every position in @positions { 0 <= position < size }
 }
 
 fn Partners.count_below(self, limit: Int) -> Int {

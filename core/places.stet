@@ -13,3 +13,15 @@ pub fn Side.other(self) -> Side {
 pub data Link { left: Int, right: Int }
 
 pub fn Link.new(left: Int, right: Int) -> Link { Link { left, right } }
+
+// The items of one sequence from `start` up to but not including `end`.
+pub data Span { start: Int, end: Int }
+
+pub fn Span.new(start: Int, end: Int) -> Span { Span { start, end } }
+
+pub fn Span.is_empty(self) -> Bool { @start >= @end }
+
+pub fn Span.has(self, at: Int) -> Bool { @start <= at < @end }
+
+// Whether this is a range of a sequence that has `size` items.
+pub fn Span.fits(self, size: Size) -> Bool { 0 <= @start <= @end <= size }

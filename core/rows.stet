@@ -2,6 +2,7 @@
 // stored twice, and either side can be read as quickly as the other.
 
 import ./partners { Partners }
+import ./places { Span }
 
 // Whether the item at `near` is linked to the one at `far` on the other side.
 pub spec fn joins(rows: [Partners], near: Int, far: Int) -> Bool {
@@ -13,9 +14,60 @@ pub spec fn are_mirrored(rows: [Partners], far_rows: [Partners]) -> Bool {
   every near: Int, far: Int { joins(rows, near, far) == joins(far_rows, far, near) }
 }
 
+pub proof fn partners_exist(rows: [Partners], far_rows: [Partners]) {
+  require are_mirrored(rows, far_rows)
+  claim every row in rows { row.is_within(far_rows.size) }
+
+  prove every near, row in rows {
+    every far in row.positions { joins(rows, near, far) and joins(far_rows, far, near) }
+  }
+}
+
 pub fn unlinked(size: Size) -> List<Partners> {
   claim result.size == size
   claim every near: Int, far: Int { not joins(result, near, far) }
 
   List.filled(size, Partners())
+}
+
+// Puts `count` new items in place of those in `span`, and gives each of them all their links.
+pub fn splice(edit rows: List<Partners>, edit far_rows: List<Partners>, span: Span, count: Size) {
+  require span.fits(rows.size)
+  proved require are_mirrored(rows, far_rows)
+  claim rows.size == old rows.size + count - (span.end - span.start)
+  claim far_rows.size == old far_rows.size
+  claim are_mirrored(rows, far_rows)
+  claim every near: Int, far: Int {
+    joins(rows, near, far) == joins_after_splice(old rows, span, count, near, far)
+  }
+
+  proof partners_exist(far_rows, rows)
+
+  // Adding items at the end moves nothing, so building a sequence item by item takes linear time.
+  if span.start < rows.size {
+    for done, edit row in far_rows {
+      invariant every at in 0..done { far_rows[at].follows((old far_rows)[at], span, count) }
+
+      row.follow(span, count)
+    }
+  }
+
+  inherited = Partners.union(rows[span.start..span.end])
+  rows.replace_range(span.start, span.end, List.filled(count, inherited))
+}
+
+pub spec fn joins_after_splice(
+  rows: [Partners],
+  span: Span,
+  count: Int,
+  near: Int,
+  far: Int,
+) -> Bool {
+  if near < span.start {
+    joins(rows, near, far)
+  } else if near < span.start + count {
+    any replaced in span.start..span.end { joins(rows, replaced, far) }
+  } else {
+    joins(rows, near - count + (span.end - span.start), far)
+  }
 }
