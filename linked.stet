@@ -3,12 +3,12 @@
 
 pub module
 
-part edits
+part edits, projection
 
 must only panic explicitly
 
 import ./core/partners { Partners }
-import ./core/places
+import ./core/places { are_separate }
 import ./core/rows { are_mirrored, joins }
 
 pub type Side = places.Side

@@ -1,6 +1,6 @@
 // The positions on the other side that one item is linked to.
 
-import ./places { Span }
+import ./places { Span, are_separate }
 
 pub type Partners { pub readonly positions: List<Int> = [] }
   claim is_ascending(@positions)
@@ -70,6 +70,32 @@ pub fn Partners.remove(edit self, position: Int) -> Bool {
   if @positions.get(at) != position { return false }
   @positions.remove(at)
   true
+}
+
+// Returns the positions as runs of neighbors, in order.
+pub fn Partners.runs(self) -> List<Span> {
+  proved require @is_within(Size.largest())
+  claim are_separate(result)
+  claim every position: Int {
+    @holds(position) == any run in result { run.has(position) }
+  }
+
+  var runs = List<Span>()
+  for done, position in @positions {
+    invariant are_separate(runs)
+    invariant if done == 0 { runs.is_empty() } else { runs.last()?.end == @positions[done - 1] + 1 }
+    invariant every other: Int {
+      @positions[..done].has(other) == any run in runs { run.has(other) }
+    }
+
+    if edit runs.last() is some(run) and run.end == position {
+      run.end += 1
+    } else {
+      runs.push(Span(position, position + 1))
+    }
+  }
+
+  runs
 }
 
 // Follows an edit on the other side, where `count` new items have replaced those in `span`.

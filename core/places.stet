@@ -25,3 +25,22 @@ pub fn Span.has(self, at: Int) -> Bool { @start <= at < @end }
 
 // Whether this is a range of a sequence that has `size` items.
 pub fn Span.fits(self, size: Size) -> Bool { 0 <= @start <= @end <= size }
+
+// Whether every item of `inner` is in this span. An empty span is inside any other.
+pub fn Span.contains(self, inner: Span) -> Bool {
+  inner.is_empty() or (@start <= inner.start and inner.end <= @end)
+}
+
+// Returns the smallest span that contains both.
+pub fn Span.widened(self, other: Span) -> Span {
+  if other.is_empty() { return self }
+  if @is_empty() { return other }
+  Span(min(@start, other.start), max(@end, other.end))
+}
+
+// The spans are in order, none is empty, and no two of them touch.
+pub spec fn are_separate(spans: [Span]) -> Bool {
+  every j, span in spans {
+    span.start < span.end and every i in 0..j { spans[i].end < span.start }
+  }
+}

@@ -71,3 +71,44 @@ pub spec fn joins_after_splice(
     joins(rows, near - count + (span.end - span.start), far)
   }
 }
+
+// Whether some item in `span` is linked to the one at `far`.
+pub spec fn reaches(rows: [Partners], span: Span, far: Int) -> Bool {
+  any near in span.start..span.end { joins(rows, near, far) }
+}
+
+// Returns the smallest span of the other side that has all the partners of the items in `span`.
+// It's empty if they have none.
+pub fn reach(rows: [Partners], span: Span) -> Span {
+  require span.fits(rows.size)
+  proved require every row in rows { row.is_within(Size.largest()) }
+  claim every near in span.start..span.end {
+    every far: Int {
+      if joins(rows, near, far) { result.has(far) }
+    }
+  }
+
+  claim result.is_empty()
+    or (reaches(rows, span, result.start) and reaches(rows, span, result.end - 1))
+
+  var hull = Span(0, 0)
+  for done in span.start..span.end {
+    invariant every near in span.start..done {
+      every far: Int {
+        if joins(rows, near, far) { hull.has(far) }
+      }
+    }
+
+    invariant hull.is_empty()
+      or (reaches(rows, span, hull.start) and reaches(rows, span, hull.end - 1))
+
+    positions = rows[done].positions
+    if positions.is_empty() { continue }
+    first = positions[0]
+    last = positions[positions.size - 1]
+    prove joins(rows, done, first) and joins(rows, done, last)
+    hull = hull.widened(Span(first, last + 1))
+  }
+
+  hull
+}

@@ -58,3 +58,27 @@ pub fn Model.links(self) -> List<Link> {
 }
 
 pub fn Model.pair(self) -> Linked<Int> { Linked.new(@left, @right, @links()) }
+
+// Every range of a sequence, including the empty ones.
+pub fn all_spans(size: Size) -> List<Span> {
+  var spans = List<Span>()
+  for start in 0..=size {
+    for end in start..=size { spans.push(Span(start, end)) }
+  }
+
+  spans
+}
+
+type SmallSize = Int where 0 <= it <= 7
+type FewLinks = List<(u8, u8)> where it.size <= 8
+
+// A small pair for a test to generate. It has few links, so that they don't tie everything
+// together.
+pub type Sketch { left: SmallSize, right: SmallSize, ends: FewLinks }
+
+pub fn Sketch.model(self) -> Model {
+  var model = Model(@left, @right)
+  if @left == 0 or @right == 0 { return model }
+  for (left, right) in @ends { model.link(Link(Int(left) % @left, Int(right) % @right)) }
+  model
+}
