@@ -3,10 +3,11 @@
 
 pub module
 
-part edits, projection
+part edits, projection, growth
 
 must only panic explicitly
 
+import ./core/closure
 import ./core/partners { Partners }
 import ./core/places { are_separate }
 import ./core/rows { are_mirrored, joins }
@@ -14,6 +15,7 @@ import ./core/rows { are_mirrored, joins }
 pub type Side = places.Side
 pub type Link = places.Link
 pub type Span = places.Span
+pub type Selection = places.Selection
 
 // Why a call was refused. A call that's refused changes nothing.
 pub type Problem =

@@ -44,3 +44,17 @@ pub spec fn are_separate(spans: [Span]) -> Bool {
     span.start < span.end and every i in 0..j { spans[i].end < span.start }
   }
 }
+
+// A range on each side. A side that's left out has nothing selected.
+pub data Selection { left: Span = Span(0, 0), right: Span = Span(0, 0) }
+
+pub fn Selection.on(side: Side, span: Span) -> Selection {
+  match side {
+    :left => Selection { left: span }
+    :right => Selection { right: span }
+  }
+}
+
+pub fn Selection.contains(self, inner: Selection) -> Bool {
+  @left.contains(inner.left) and @right.contains(inner.right)
+}
