@@ -3,19 +3,22 @@
 
 pub module
 
-part edits, projection, growth
+part edits, projection, growth, cuts
 
 must only panic explicitly
 
 import ./core/closure
+import ./core/gaps
 import ./core/partners { Partners }
-import ./core/places { are_separate }
+import ./core/places { are_in_order, are_separate }
 import ./core/rows { are_mirrored, joins }
 
 pub type Side = places.Side
 pub type Link = places.Link
 pub type Span = places.Span
 pub type Selection = places.Selection
+pub type Cut = places.Cut
+pub type Gap = places.Gap
 
 // Why a call was refused. A call that's refused changes nothing.
 pub type Problem =

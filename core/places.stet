@@ -58,3 +58,25 @@ pub fn Selection.on(side: Side, span: Span) -> Selection {
 pub fn Selection.contains(self, inner: Selection) -> Bool {
   @left.contains(inner.left) and @right.contains(inner.right)
 }
+
+// A cut through both sequences, with `left` and `right` items before it.
+pub data Cut { left: Int, right: Int }
+
+pub fn Cut.new(left: Int, right: Int) -> Cut { Cut { left, right } }
+
+// A place where both sequences can be cut. Items without links can go on either side of a cut, so
+// it runs from a `first` cut to a `last`, and each sequence can be cut anywhere between them.
+pub data Gap { first: Cut, last: Cut }
+
+pub fn Gap.has(self, cut: Cut) -> Bool {
+  @first.left <= cut.left <= @last.left and @first.right <= cut.right <= @last.right
+}
+
+// Each gap has a cut, and starts after the earlier ones have ended in both sequences.
+pub spec fn are_in_order(gaps: [Gap]) -> Bool {
+  every j, gap in gaps {
+    gap.has(gap.first) and every i in 0..j {
+      gaps[i].last.left < gap.first.left and gaps[i].last.right < gap.first.right
+    }
+  }
+}
