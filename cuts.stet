@@ -1,4 +1,4 @@
-// Finds where both sequences can be cut without breaking a link.
+// Finds where both sequences can be cut without breaking a link, cuts them there and rejoins them.
 
 part of linked
 
@@ -17,11 +17,95 @@ pub fn Linked.cuts(self) -> List<Gap> {
   gaps.find(@left.rows, @size(:right))
 }
 
+// Whether `cuts` offers this cut.
+pub fn Linked.can_cut(self, cut: Cut) -> Bool {
+  claim result == @breaks_nothing(cut)
+
+  @cut_refusal(cut) is none
+}
+
+// Keeps what's before the cut, and returns the rest, whose positions start again from 0.
+pub fn Linked.split_off(edit self, cut: Cut) -> Linked<T> fails Problem {
+  spec before = old self
+  claim succeeds == before.breaks_nothing(cut)
+  claim if fails { identical(self, before) }
+  claim if succeeds { @size(:left) == cut.left and @size(:right) == cut.right }
+  claim if succeeds { before.is_joined_from(self, result) }
+
+  if @cut_refusal(cut) is some(problem) { fail problem }
+  proof links_are_rows(self)
+  proof rows.partners_exist(@left.rows, @right.rows)
+  proof rows.partners_exist(@right.rows, @left.rows)
+  Linked {
+    left: @left.split_off(cut.left, cut.right),
+    right: @right.split_off(cut.right, cut.left),
+  }
+}
+
+// Adds the items of `tail` to the end of each sequence, along with their links.
+pub fn Linked.append(edit self, take tail: Linked<T>) {
+  claim @is_joined_from(old self, old tail)
+
+  proof rows.partners_exist(tail.left.rows, tail.right.rows)
+  proof rows.partners_exist(tail.right.rows, tail.left.rows)
+  left_size = @size(:left)
+  right_size = @size(:right)
+  Linked { left, right } = take tail
+  @left.append(left, right_size)
+  @right.append(right, left_size)
+}
+
+// Whether this has just the items and links of `head`, followed by those of `tail`.
+pub spec fn Linked.is_joined_from(self, head: Linked<T>, tail: Linked<T>) -> Bool {
+  identical(@items(:left), head.items(:left) + tail.items(:left))
+    and identical(@items(:right), head.items(:right) + tail.items(:right))
+    and every left: Int, right: Int {
+      @joins(:left, left, right)
+        == (head.joins(:left, left, right)
+          or tail.joins(:left, left - head.size(:left), right - head.size(:right)))
+    }
+}
+
 // The cut is within both sequences, and every link has both of its ends on the same side of it.
 pub spec fn Linked.breaks_nothing(self, cut: Cut) -> Bool {
   0 <= cut.left <= @size(:left) and 0 <= cut.right <= @size(:right) and every link: Link {
     if @has_link(link) { (link.left < cut.left) == (link.right < cut.right) }
   }
+}
+
+// A broken link has one end after the cut, so this only looks there. Taking many small pieces off
+// the end then costs no more than their sizes.
+fn Linked.cut_refusal(self, cut: Cut) -> Problem? {
+  claim (result is none) == @breaks_nothing(cut)
+
+  proof links_are_rows(self)
+  if not (0 <= cut.left <= @size(:left) and 0 <= cut.right <= @size(:right)) {
+    return :no_such_cut(cut)
+  }
+
+  if rows.link_back(@left.rows, cut.left, cut.right) is some((left, right)) {
+    return :breaks_link(Link { left, right })
+  }
+
+  if rows.link_back(@right.rows, cut.right, cut.left) is some((right, left)) {
+    return :breaks_link(Link { left, right })
+  }
+
+  none
+}
+
+fn Lane.split_off(edit self, at: Size, far_at: Size) -> Lane<T> {
+  require at <= @items.size, at <= @rows.size
+  proved require every row in @rows { row.is_within(Size.largest()) }
+
+  Lane { items: @items.split_off(at), rows: rows.split_off(edit @rows, at, far_at) }
+}
+
+fn Lane.append(edit self, take tail: Lane<T>, far_size: Size) {
+  proved require every row in tail.rows { row.is_within(Size.largest()) }
+
+  @items.append(take tail.items)
+  rows.append(edit @rows, take tail.rows, far_size)
 }
 
 proof fn links_are_rows<T: Owned>(pair: Linked<T>) {

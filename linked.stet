@@ -26,6 +26,8 @@ pub type Problem =
   | no_such_range(Side, Span)
   | no_pieces
   | nothing_to_merge
+  | no_such_cut(Cut)
+  | breaks_link(Link)
 
 Problem is Shown {
   fn text(self) -> Text {
@@ -34,6 +36,8 @@ Problem is Shown {
       :no_such_range(side, span) => "the {side} sequence has no range {span.start}..{span.end}"
       :no_pieces => "an item can't be split into no pieces"
       :nothing_to_merge => "an empty range can't be merged"
+      :no_such_cut(cut) => "the cut at {cut.left} and {cut.right} is outside the sequences"
+      :breaks_link(link) => "the cut would break the link from {link.left} to {link.right}"
     }
   }
 }

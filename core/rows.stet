@@ -44,16 +44,22 @@ pub fn splice(edit rows: List<Partners>, edit far_rows: List<Partners>, span: Sp
   proof partners_exist(far_rows, rows)
 
   // Adding items at the end moves nothing, so building a sequence item by item takes linear time.
-  if span.start < rows.size {
-    for done, edit row in far_rows {
-      invariant every at in 0..done { far_rows[at].follows((old far_rows)[at], span, count) }
-
-      row.follow(span, count)
-    }
-  }
+  if span.start < rows.size { follow(edit far_rows, span, count) }
 
   inherited = Partners.union(rows[span.start..span.end])
   rows.replace_range(span.start, span.end, List.filled(count, inherited))
+}
+
+// Follows an edit on the other side, where `count` new items have replaced those in `span`.
+fn follow(edit rows: [Partners], span: Span, count: Size) {
+  proved require span.fits(Size.largest()), every row in rows { row.is_within(Size.largest()) }
+  claim every at, row in rows { row.follows((old rows)[at], span, count) }
+
+  for done, edit row in rows {
+    invariant every at in 0..done { rows[at].follows((old rows)[at], span, count) }
+
+    row.follow(span, count)
+  }
 }
 
 pub spec fn joins_after_splice(
@@ -111,4 +117,53 @@ pub fn reach(rows: [Partners], span: Span) -> Span {
   }
 
   hull
+}
+
+// Returns the two ends of a link from `at` or later to before `far_at`, if there is one.
+pub fn link_back(rows: [Partners], at: Int, far_at: Int) -> (Int, Int)? {
+  require 0 <= at <= rows.size
+  claim if result is some((near, far)) { joins(rows, near, far) and near >= at and far < far_at }
+  claim if result is none {
+    every near: Int, far: Int {
+      if near >= at and joins(rows, near, far) { far >= far_at }
+    }
+  }
+
+  for near in at..rows.size {
+    if rows[near].positions.first() is some(far) and far < far_at { return (near, far) }
+  }
+
+  none
+}
+
+// Removes the rows from `at` on, and returns them with their partners counted from `far_at`.
+pub fn split_off(edit rows: List<Partners>, at: Size, far_at: Size) -> List<Partners> {
+  require at <= rows.size
+  proved require every row in rows { row.is_within(Size.largest()) }
+  claim rows.size == at, result.size == old rows.size - at
+  claim every near: Int, far: Int {
+    joins(rows, near, far) == (near < at and joins(old rows, near, far))
+  }
+
+  claim every near: Int, far: Int {
+    joins(result, near, far)
+      == (near >= 0 and far >= 0 and joins(old rows, near + at, far + far_at))
+  }
+
+  var tail = rows.split_off(at)
+  follow(edit tail, Span(0, far_at), 0)
+  tail
+}
+
+// Adds the rows of `tail`, whose partners come after `far_size` other items.
+pub fn append(edit rows: List<Partners>, take tail: List<Partners>, far_size: Size) {
+  proved require every row in tail { row.is_within(Size.largest()) }
+  claim rows.size == old rows.size + old tail.size
+  claim every near: Int, far: Int {
+    joins(rows, near, far)
+      == (joins(old rows, near, far) or joins(old tail, near - old rows.size, far - far_size))
+  }
+
+  follow(edit tail, Span(0, 0), far_size)
+  rows.append(tail)
 }

@@ -31,13 +31,52 @@ fn is_broken(link: Link, cut: Cut) -> Bool {
 test "each cut that breaks no link is offered once, and no other is" (sketch: Sketch) {
   model = sketch.model()
   ties = model.links()
-  gaps = model.pair().cuts()
+  pair = model.pair()
+  gaps = pair.cuts()
   for left in -1..=model.left.size + 1 {
     for right in -1..=model.right.size + 1 {
       cut = Cut(left, right)
       is_inside = 0 <= left <= model.left.size and 0 <= right <= model.right.size
       is_safe = is_inside and not ties.any(link => is_broken(link, cut))
       expect gaps.count(gap => gap.has(cut)) == Int(is_safe)
+      expect pair.can_cut(cut) == is_safe
+    }
+  }
+}
+
+test "each half keeps its own links, and the second counts from 0" {
+  var head = sentence()
+  tail = head.split_off(Cut(2, 2))
+  expect head == Linked.new(words("I have"), words("Ich habe"), links("0-0 1-1"))
+  expect tail == Linked.new(words("read the book"), words("das Buch gelesen"), links("0-2 1-0 2-1"))
+}
+
+test "a cut is refused if it's outside the sequences, or names a link that it would break" {
+  var pair = sentence()
+  expect pair.split_off(Cut(3, 2)) fails :breaks_link(Link { left: 2, right: 4 })
+  expect pair.split_off(Cut(2, 3)) fails :breaks_link(Link { left: 3, right: 2 })
+  expect pair.split_off(each(Cut(-1, 0), Cut(5, 6), Cut(Int.max_value(), 5))) fails :no_such_cut(_)
+  expect pair == sentence()
+}
+
+test "an appended pair's links move by the size of each side" {
+  var pair = Linked.new(words("a"), words("x y z"), links("0-1"))
+  pair.append(Linked.new(words("b c"), words("w"), links("1-0")))
+  expect pair == Linked.new(words("a b c"), words("x y z w"), links("0-1 2-3"))
+}
+
+test "splitting at any offered cut and rejoining gives back the same pair" (sketch: Sketch) {
+  pair = sketch.model().pair()
+  for gap in pair.cuts() {
+    for left in gap.first.left..=gap.last.left {
+      for right in gap.first.right..=gap.last.right {
+        var head = copy pair
+        tail = head.split_off(Cut(left, right))
+        expect head.size(:left) == left and head.size(:right) == right
+        expect head.links().size + tail.links().size == pair.links().size
+        head.append(tail)
+        expect head == pair
+      }
     }
   }
 }
