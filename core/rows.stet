@@ -42,9 +42,13 @@ pub fn splice(edit rows: List<Partners>, edit far_rows: List<Partners>, span: Sp
   }
 
   proof partners_exist(far_rows, rows)
+  proof partners_exist(rows, far_rows)
 
-  // Adding items at the end moves nothing, so building a sequence item by item takes linear time.
-  if span.start < rows.size { follow(edit far_rows, span, count) }
+  // Only the partners of the items from the span on are affected, so an edit near the end is quick.
+  affected = reach(rows, Span(span.start, rows.size))
+  if not affected.is_empty() {
+    follow(edit far_rows[affected.start..affected.end], span, count)
+  }
 
   inherited = Partners.union(rows[span.start..span.end])
   rows.replace_range(span.start, span.end, List.filled(count, inherited))

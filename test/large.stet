@@ -35,6 +35,15 @@ fn check_swaps() {
     pair.has_link(Link(size - 1, size - 2))
   })
 
+  check("100,000 edits at the end", () => {
+    for _ in 0..50_000 {
+      pair.split(:left, size - 1, [-1, -2])
+      pair.merge(:left, Span(size - 1, size + 1), size - 1)
+    }
+
+    pair == original
+  })
+
   check("project and grow each item", () => {
     for at in 0..size {
       if pair.project(:right, Span(at, at + 1)) != [Span(at ^ 1, (at ^ 1) + 1)] { return false }
