@@ -5,6 +5,7 @@ part of linked
 // Returns the smallest pair of ranges that contains `selection` and that no link leaves. An empty
 // range holds no items, so it's returned as it was unless a link pulls something in on that side.
 pub fn Linked.grow(self, selection: Selection) -> Selection fails Problem {
+  claim terminates
   claim succeeds == @has_ranges(selection)
   claim if succeeds { @has_ranges(result) and result.contains(selection) }
   claim if succeeds { @is_self_contained(result) }

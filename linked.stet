@@ -5,11 +5,11 @@ pub module
 
 part edits, projection, growth, cuts
 
-must only panic explicitly
+must not panic
 
 import ./core/closure
 import ./core/gaps
-import ./core/partners { Partners }
+import ./core/partners { Partners, is_ascending }
 import ./core/places { are_in_order, are_separate }
 import ./core/rows { are_mirrored, joins }
 
@@ -138,6 +138,7 @@ pub fn Linked.links(self) -> List<Link> {
 // Returns the positions on the other side that an item is linked to, in ascending order.
 pub fn Linked.partners(self, side: Side, at: Int) -> [Int] fails Problem {
   claim succeeds == @has_item(side, at)
+  claim if succeeds { is_ascending(result) }
   claim if succeeds {
     every far: Int { result.has(far) == @joins(side, at, far) }
   }

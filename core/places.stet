@@ -28,6 +28,8 @@ pub fn Span.fits(self, size: Size) -> Bool { 0 <= @start <= @end <= size }
 
 // Whether every item of `inner` is in this span. An empty span is inside any other.
 pub fn Span.contains(self, inner: Span) -> Bool {
+  claim result == every at in inner.start..inner.end { @has(at) }
+
   inner.is_empty() or (@start <= inner.start and inner.end <= @end)
 }
 
