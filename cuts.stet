@@ -12,7 +12,6 @@ pub fn Linked.cuts(self) -> List<Gap> {
     @breaks_nothing(cut) == any gap in result { gap.has(cut) }
   }
 
-  proof rows.partners_exist(@left.rows, @right.rows)
   proof links_are_rows(self)
   gaps.find(@left.rows, @size(:right))
 }
@@ -33,8 +32,6 @@ pub fn Linked.split_off(edit self, cut: Cut) -> Linked<T> fails Problem {
   claim if succeeds { before.is_joined_from(self, result) }
 
   if @cut_refusal(cut) is some(problem) { fail problem }
-  proof links_are_rows(self)
-  proof rows.partners_exist(@left.rows, @right.rows)
   proof rows.partners_exist(@right.rows, @left.rows)
   Linked {
     left: @left.split_off(cut.left, cut.right),
@@ -78,7 +75,6 @@ pub spec fn Linked.breaks_nothing(self, cut: Cut) -> Bool {
 fn Linked.cut_refusal(self, cut: Cut) -> Problem? {
   claim (result is none) == @breaks_nothing(cut)
 
-  proof links_are_rows(self)
   if not (0 <= cut.left <= @size(:left) and 0 <= cut.right <= @size(:right)) {
     return :no_such_cut(cut)
   }

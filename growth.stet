@@ -40,8 +40,6 @@ proof fn self_contained_is_closed<T: Owned>(pair: Linked<T>) {
       closure.is_closed(pair.left.rows, pair.right.rows, selection)
     }
   } by {
-    prove every left: Int, right: Int {
-      pair.has_link(Link { left, right }) == joins(pair.left.rows, left, right)
-    }
+    links_are_rows(pair)
   }
 }

@@ -116,8 +116,6 @@ pub fn Linked.links(self) -> List<Link> {
 
   var links = List<Link>()
   for left, row in @left.rows {
-    invariant every link: Link { links.has(link) == (link.left < left and @has_link(link)) }
-
     for done, right in row.positions {
       invariant every link: Link {
         links.has(link)

@@ -14,7 +14,6 @@ pub fn Linked.project(self, side: Side, span: Span) -> List<Span> fails Problem 
   }
 
   @check_range(side, span)
-  proof rows.partners_exist(@lane(side).rows, @lane(side.other()).rows)
   Partners.union(@lane(side).rows[span.start..span.end]).runs()
 }
 

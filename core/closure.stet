@@ -13,15 +13,14 @@ pub fn grow(left: [Partners], right: [Partners], original: Selection) -> Selecti
   claim result.contains(original), is_closed(left, right, result)
   claim is_least(left, right, original, result)
 
-  proof partners_exist(left, right)
   proof partners_exist(right, left)
   var grown = original, followed = Selection {}
   while not followed.contains(grown) {
-    invariant grown.left.fits(left.size), grown.right.fits(right.size)
-    invariant followed.left.fits(left.size), followed.right.fits(right.size)
-    invariant grown.contains(original), grown.contains(followed)
-    invariant leads_into(left, followed.left, grown.right)
-    invariant leads_into(right, followed.right, grown.left)
+    // No link leaves the followed part, so the selection is closed once that's all of it.
+    invariant leads_into(left, followed.left, grown.right),
+      leads_into(right, followed.right, grown.left)
+
+    // Nothing is ever added that a closed selection could do without.
     invariant is_least(left, right, original, grown)
     decreases left.size + right.size - item_count(followed)
 

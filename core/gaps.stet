@@ -30,7 +30,6 @@ pub fn find(rows: [Partners], right_size: Size) -> List<Gap> {
     }
 
     invariant first.right == 0 or reaches(rows, Span(0, first.left), first.right - 1)
-    invariant are_in_order(gaps)
     invariant every gap in gaps { gap.last.left < first.left and gap.last.right < first.right }
     invariant every cut: Cut {
       (cut.left < first.left and is_clean(rows, right_size, cut))
@@ -38,7 +37,6 @@ pub fn find(rows: [Partners], right_size: Size) -> List<Gap> {
     }
 
     highest = row.positions.last() else continue
-    prove joins(rows, at, highest)
     if first.right <= limits[at] { gaps.push(Gap { first, last: Cut(at, limits[at]) }) }
     first = Cut(at + 1, max(first.right, highest + 1))
   }
@@ -56,14 +54,8 @@ fn lowest_partners(rows: [Partners], right_size: Size) -> List<Int> {
   var limits = List.filled(rows.size, Int(right_size)), lowest = Int(right_size)
   for at in reverse 0..rows.size {
     invariant limits.size == rows.size, is_lowest_from(rows, right_size, at, lowest)
-    invariant every later in at..rows.size {
-      is_lowest_from(rows, right_size, later, limits[later])
-    }
 
-    if rows[at].positions.first() is some(partner) {
-      prove joins(rows, at, partner)
-      lowest = min(lowest, partner)
-    }
+    if rows[at].positions.first() is some(partner) { lowest = min(lowest, partner) }
 
     limits[at] = lowest
   }

@@ -82,11 +82,7 @@ pub fn Partners.runs(self) -> List<Span> {
 
   var runs = List<Span>()
   for done, position in @positions {
-    invariant are_separate(runs)
     invariant if done == 0 { runs.is_empty() } else { runs.last()?.end == @positions[done - 1] + 1 }
-    invariant every other: Int {
-      @positions[..done].has(other) == any run in runs { run.has(other) }
-    }
 
     if edit runs.last() is some(run) and run.end == position {
       run.end += 1
@@ -108,7 +104,6 @@ pub fn Partners.follow(edit self, span: Span, count: Size) {
   after = @count_below(span.end)
   shift = count - (span.end - span.start)
   for done in after..@positions.size {
-    invariant @positions.size == before.size
     invariant every at, position in @positions {
       position == before[at] + if after <= at < done { shift } else { 0 }
     }

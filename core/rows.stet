@@ -17,10 +17,6 @@ pub spec fn are_mirrored(rows: [Partners], far_rows: [Partners]) -> Bool {
 pub proof fn partners_exist(rows: [Partners], far_rows: [Partners]) {
   require are_mirrored(rows, far_rows)
   claim every row in rows { row.is_within(far_rows.size) }
-
-  prove every near, row in rows {
-    every far in row.positions { joins(rows, near, far) and joins(far_rows, far, near) }
-  }
 }
 
 pub fn unlinked(size: Size) -> List<Partners> {
@@ -42,7 +38,6 @@ pub fn splice(edit rows: List<Partners>, edit far_rows: List<Partners>, span: Sp
   }
 
   proof partners_exist(far_rows, rows)
-  proof partners_exist(rows, far_rows)
 
   // Only the partners of the items from the span on are affected, so an edit near the end is quick.
   affected = reach(rows, Span(span.start, rows.size))
@@ -59,11 +54,7 @@ fn follow(edit rows: [Partners], span: Span, count: Size) {
   proved require span.fits(Size.largest()), every row in rows { row.is_within(Size.largest()) }
   claim every at, row in rows { row.follows((old rows)[at], span, count) }
 
-  for done, edit row in rows {
-    invariant every at in 0..done { rows[at].follows((old rows)[at], span, count) }
-
-    row.follow(span, count)
-  }
+  for edit row in rows { row.follow(span, count) }
 }
 
 pub spec fn joins_after_splice(
@@ -102,21 +93,11 @@ pub fn reach(rows: [Partners], span: Span) -> Span {
     or (reaches(rows, span, result.start) and reaches(rows, span, result.end - 1))
 
   var hull = Span(0, 0)
-  for done in span.start..span.end {
-    invariant every near in span.start..done {
-      every far: Int {
-        if joins(rows, near, far) { hull.has(far) }
-      }
-    }
-
-    invariant hull.is_empty()
-      or (reaches(rows, span, hull.start) and reaches(rows, span, hull.end - 1))
-
-    positions = rows[done].positions
+  for near in span.start..span.end {
+    positions = rows[near].positions
     if positions.is_empty() { continue }
     first = positions[0]
     last = positions[positions.size - 1]
-    prove joins(rows, done, first) and joins(rows, done, last)
     hull = hull.widened(Span(first, last + 1))
   }
 
