@@ -19,3 +19,10 @@
 5. Every cut that's offered breaks no link, and every cut that breaks no link is offered.
 6. Splitting at an offered cut and rejoining gives back every item and every link.
 7. A call that's refused changes nothing.
+
+## Other rules
+- A link that's given twice counts once, and so does one that two merged items both had.
+- An item that's inserted between two items with the same partner still has no links.
+- Deleting an item never deletes its partners, even if that leaves them with no links.
+- `grow` returns an empty range as it was given, unless a link pulls something in on that side.
+- `unlink` is refused if either item doesn't exist, while `has_link` just answers no.
