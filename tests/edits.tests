@@ -27,6 +27,13 @@ test "a merged item gets each link of its parts once" {
   expect pair.items(:left) == words("abc d") and pair.links() == links("0-0 0-2 1-1")
 }
 
+test "an item is read from the side that's asked for" {
+  pair = Linked.new(words("a b c"), words("x y"), [])
+  expect pair.get(:left, 0) == "a" and pair.get(:right, 0) == "x"
+  expect pair.get(:left, 2) == "c" and pair.get(:right, 2) is none
+  expect pair.get(each(Side.all), each(-1, 3, Int.min_value(), Int.max_value())) is none
+}
+
 test "an item that's changed in place keeps its links" {
   var pair = sentence()
   if edit pair.get(:right, 3) is some(word) { word = "Heft" }
@@ -56,7 +63,7 @@ test "a split needs a piece, and a merge needs an item" {
 }
 
 type Count = Int where 0 <= it <= 3
-type Action = link | unlink | insert | delete | split | merge | replace
+type Action = link | unlink | insert | delete | split | merge | replace | change
 
 // The positions are reduced to fit whatever sizes the sequences have by then.
 type Step { action: Action, side: Side, at: u8, other: u8, count: Count }
@@ -101,6 +108,11 @@ fn take_step(edit pair: Linked<Int>, edit model: Model, step: Step) {
       ids = model.fresh_ids(step.count)
       pair.replace(side, span, ids)
       model.replace(side, span, ids)
+    }
+    :change => if start < size {
+      ids = model.fresh_ids(1)
+      if edit pair.get(side, start) is some(item) { item = ids[0] }
+      model.replace(side, Span(start, start + 1), ids)
     }
   }
 }
