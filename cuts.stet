@@ -27,6 +27,7 @@ pub fn Linked.can_cut(self, cut: Cut) -> Bool {
 pub fn Linked.split_off(edit self, cut: Cut) -> Linked<T> fails Problem {
   spec before = old self
   claim succeeds == before.breaks_nothing(cut)
+  claim if fails problem { before.is_reason_not_to_cut(problem, cut) }
   claim if fails { identical(self, before) }
   claim if succeeds { @size(:left) == cut.left and @size(:right) == cut.right }
   claim if succeeds { before.is_joined_from(self, result) }
@@ -70,10 +71,23 @@ pub spec fn Linked.breaks_nothing(self, cut: Cut) -> Bool {
   }
 }
 
+// A cut that's outside the sequences is named as it was given. For any other, the problem names a
+// link that exists and has an end on each side of the cut.
+pub spec fn Linked.is_reason_not_to_cut(self, problem: Problem, cut: Cut) -> Bool {
+  if 0 <= cut.left <= @size(:left) and 0 <= cut.right <= @size(:right) {
+    problem is :breaks_link(link)
+      and @has_link(link)
+      and (link.left < cut.left) != (link.right < cut.right)
+  } else {
+    problem == :no_such_cut(cut)
+  }
+}
+
 // A broken link has one end after the cut, so this only looks there. Taking many small pieces off
 // the end then costs no more than their sizes.
 fn Linked.cut_refusal(self, cut: Cut) -> Problem? {
   claim (result is none) == @breaks_nothing(cut)
+  claim if result is some(problem) { @is_reason_not_to_cut(problem, cut) }
 
   if not (0 <= cut.left <= @size(:left) and 0 <= cut.right <= @size(:right)) {
     return :no_such_cut(cut)

@@ -9,6 +9,7 @@ pub fn Linked.replace(edit self, side: Side, span: Span, take items: List<T>) ->
   spec before = old self
   spec count = old items.size
   claim succeeds == span.fits(before.size(side))
+  claim if fails problem { problem == :no_such_range(side, span) }
   claim if fails { identical(self, before) }
   claim if succeeds { identical(result, before.items(side)[span.start..span.end]) }
   claim if succeeds { @has_items_replaced(before, side, span, old items) }
@@ -37,6 +38,7 @@ pub fn Linked.insert(edit self, side: Side, at: Int, take items: List<T>) fails 
   spec before = old self
   spec count = old items.size
   claim succeeds == (0 <= at <= before.size(side))
+  claim if fails problem { problem == :no_such_range(side, Span(at, at)) }
   claim if fails { identical(self, before) }
   claim if succeeds { @has_items_replaced(before, side, Span(at, at), old items) }
   claim if succeeds {
@@ -57,6 +59,7 @@ pub fn Linked.insert(edit self, side: Side, at: Int, take items: List<T>) fails 
 pub fn Linked.delete(edit self, side: Side, span: Span) -> ignorable List<T> fails Problem {
   spec before = old self
   claim succeeds == span.fits(before.size(side))
+  claim if fails problem { problem == :no_such_range(side, span) }
   claim if fails { identical(self, before) }
   claim if succeeds { identical(result, before.items(side)[span.start..span.end]) }
   claim if succeeds { @has_items_replaced(before, side, span, []) }
@@ -79,6 +82,10 @@ pub fn Linked.split(edit self, side: Side, at: Int, take pieces: List<T>) fails 
   spec before = old self
   spec count = old pieces.size
   claim succeeds == (before.has_item(side, at) and count > 0)
+  claim if fails problem {
+    problem == if before.has_item(side, at) { :no_pieces } else { :no_such_item(side, at) }
+  }
+
   claim if fails { identical(self, before) }
   claim if succeeds {
     @has_items_replaced(before, side, Span(at, at + 1), old pieces)
@@ -106,6 +113,11 @@ pub fn Linked.split(edit self, side: Side, at: Int, take pieces: List<T>) fails 
 pub fn Linked.merge(edit self, side: Side, span: Span, take merged: T) fails Problem {
   spec before = old self
   claim succeeds == (span.fits(before.size(side)) and not span.is_empty())
+  claim if fails problem {
+    problem
+      == if span.fits(before.size(side)) { :nothing_to_merge } else { :no_such_range(side, span) }
+  }
+
   claim if fails { identical(self, before) }
   claim if succeeds { @has_items_replaced(before, side, span, [old merged]) }
   claim if succeeds {

@@ -7,6 +7,12 @@ part of linked
 pub fn Linked.grow(self, selection: Selection) -> Selection fails Problem {
   claim terminates
   claim succeeds == @has_ranges(selection)
+  claim if fails problem {
+    problem is :no_such_range(side, span)
+      and span == (if side == :left { selection.left } else { selection.right })
+      and not span.fits(@size(side))
+  }
+
   claim if succeeds { @has_ranges(result) and result.contains(selection) }
   claim if succeeds { @is_self_contained(result) }
   claim if succeeds {

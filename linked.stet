@@ -61,6 +61,12 @@ pub fn Linked.new(take left: List<T>, take right: List<T>, links: [Link]) -> Lin
     0 <= link.left < old left.size and 0 <= link.right < old right.size
   }
 
+  claim if fails problem {
+    any link in links {
+      names_missing_end(problem, link, old left.size, old right.size)
+    }
+  }
+
   claim if succeeds {
     identical(result.items(:left), old left) and identical(result.items(:right), old right)
   }
@@ -136,6 +142,7 @@ pub fn Linked.links(self) -> List<Link> {
 // Returns the positions on the other side that an item is linked to, in ascending order.
 pub fn Linked.partners(self, side: Side, at: Int) -> [Int] fails Problem {
   claim succeeds == @has_item(side, at)
+  claim if fails problem { problem == :no_such_item(side, at) }
   claim if succeeds { is_ascending(result) }
   claim if succeeds {
     every far: Int { result.has(far) == @joins(side, at, far) }
@@ -149,6 +156,10 @@ pub fn Linked.partners(self, side: Side, at: Int) -> [Int] fails Problem {
 pub fn Linked.link(edit self, link: Link) -> ignorable Bool fails Problem {
   claim succeeds
     == ((old self).has_item(:left, link.left) and (old self).has_item(:right, link.right))
+  claim if fails problem {
+    names_missing_end(problem, link, @size(:left), @size(:right))
+  }
+
   claim if fails { identical(self, old self) }
   claim @has_same_items(old self)
   claim if succeeds { result == not (old self).has_link(link) }
@@ -168,6 +179,10 @@ pub fn Linked.link(edit self, link: Link) -> ignorable Bool fails Problem {
 pub fn Linked.unlink(edit self, link: Link) -> ignorable Bool fails Problem {
   claim succeeds
     == ((old self).has_item(:left, link.left) and (old self).has_item(:right, link.right))
+  claim if fails problem {
+    names_missing_end(problem, link, @size(:left), @size(:right))
+  }
+
   claim if fails { identical(self, old self) }
   claim @has_same_items(old self)
   claim if succeeds { result == (old self).has_link(link) }
@@ -181,6 +196,17 @@ pub fn Linked.unlink(edit self, link: Link) -> ignorable Bool fails Problem {
   @check_item(:right, link.right)
   _ = @right.rows[link.right].remove(link.left)
   @left.rows[link.left].remove(link.right)
+}
+
+// Whether the problem names an end of `link` that sequences of these sizes don't have.
+pub spec fn names_missing_end(
+  problem: Problem,
+  link: Link,
+  left_size: Int,
+  right_size: Int,
+) -> Bool {
+  (problem == :no_such_item(:left, link.left) and not (0 <= link.left < left_size))
+    or (problem == :no_such_item(:right, link.right) and not (0 <= link.right < right_size))
 }
 
 pub spec fn Linked.has_same_items(self, other: Linked<T>) -> Bool {

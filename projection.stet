@@ -6,6 +6,7 @@ part of linked
 // possible ranges, in order. Where links cross, there may be several.
 pub fn Linked.project(self, side: Side, span: Span) -> List<Span> fails Problem {
   claim succeeds == span.fits(@size(side))
+  claim if fails problem { problem == :no_such_range(side, span) }
   claim if succeeds { are_separate(result) }
   claim if succeeds {
     every far: Int {
@@ -21,6 +22,7 @@ pub fn Linked.project(self, side: Side, span: Span) -> List<Span> fails Problem 
 // its parts, or none if no item in `span` has a link.
 pub fn Linked.cover(self, side: Side, span: Span) -> Span? fails Problem {
   claim succeeds == span.fits(@size(side))
+  claim if fails problem { problem == :no_such_range(side, span) }
   claim if succeeds {
     every far: Int {
       if @reaches(side, span, far) { result is some(hull) and hull.has(far) }

@@ -40,6 +40,12 @@ test "each cut that breaks no link is offered once, and no other is" (sketch: Sk
       is_safe = is_inside and not ties.any(link => is_broken(link, cut))
       expect gaps.count(gap => gap.has(cut)) == Int(is_safe)
       expect pair.can_cut(cut) == is_safe
+      if is_inside and not is_safe {
+        var head = copy pair
+        expect head.split_off(cut) fails :breaks_link(link)
+          and ties.has(link)
+          and is_broken(link, cut)
+      }
     }
   }
 }

@@ -1,4 +1,5 @@
-import linked { Cut, Link, Problem, Span }
+import linked { Cut, Link, Linked, Problem, Selection, Span }
+import ./samples { links, words }
 
 fn message(problem: Problem) -> Text { "{problem}" }
 
@@ -9,4 +10,42 @@ test message {
   :nothing_to_merge                  => "an empty range can't be merged"
   :no_such_cut(Cut(1, 9))            => "the cut at 1 and 9 is outside the sequences"
   :breaks_link(Link(2, 4))           => "the cut would break the link from 2 to 4"
+}
+
+// The sides differ in size, so a call that checks the wrong one is caught too.
+fn uneven() -> Linked<Text> { Linked.new(words("a b c d"), words("x y"), links("0-1 3-0")) }
+
+test "a refusal names the side and the range that were given" {
+  var pair = uneven()
+  span = Span(1, 3)
+  expect pair.delete(:right, span) fails :no_such_range(:right, Span { start: 1, end: 3 })
+  expect pair.merge(:right, span, "z") fails :no_such_range(:right, Span { start: 1, end: 3 })
+  expect pair.replace(:right, span, []) fails :no_such_range(:right, Span { start: 1, end: 3 })
+  expect pair.project(:right, span) fails :no_such_range(:right, Span { start: 1, end: 3 })
+  expect pair.cover(:left, Span(3, 1)) fails :no_such_range(:left, Span { start: 3, end: 1 })
+  expect pair.insert(:left, 5, []) fails :no_such_range(:left, Span { start: 5, end: 5 })
+  expect pair.grow(Selection { left: Span(0, 4), right: span }) fails :no_such_range(:right, Span {
+    start: 1,
+    end: 3,
+  })
+}
+
+test "a refusal names the item that's missing" {
+  var pair = uneven()
+  expect pair.partners(:right, 2) fails :no_such_item(:right, 2)
+  expect pair.split(:right, 3, words("z")) fails :no_such_item(:right, 3)
+  expect pair.link(Link(3, 2)) fails :no_such_item(:right, 2)
+  expect pair.unlink(Link(4, 1)) fails :no_such_item(:left, 4)
+  expect Linked.new(words("a b"), words("x"), links("0-0 2-0 1-0")) fails :no_such_item(:left, 2)
+}
+
+test "a refusal names the cut that was given" {
+  var pair = uneven()
+  expect pair.split_off(Cut(2, 4)) fails :no_such_cut(Cut { left: 2, right: 4 })
+}
+
+test "a place that doesn't exist is named before an empty split or merge" {
+  var pair = uneven()
+  expect pair.split(:right, 2, []) fails :no_such_item(:right, 2)
+  expect pair.merge(:right, Span(3, 3), "z") fails :no_such_range(:right, Span { start: 3, end: 3 })
 }
