@@ -21,6 +21,10 @@ pub fn Linked.grow(self, selection: Selection) -> Selection fails Problem {
     }
   }
 
+  // Any empty range is the smallest, so the claims above would let a caret move.
+  claim if succeeds and result.left.is_empty() { result.left == selection.left }
+  claim if succeeds and result.right.is_empty() { result.right == selection.right }
+
   @check_range(:left, selection.left)
   @check_range(:right, selection.right)
   proof self_contained_is_closed(self)

@@ -12,6 +12,8 @@ pub fn grow(left: [Partners], right: [Partners], original: Selection) -> Selecti
   claim result.left.fits(left.size), result.right.fits(right.size)
   claim result.contains(original), is_closed(left, right, result)
   claim is_least(left, right, original, result)
+  claim result.left == original.left or not result.left.is_empty()
+  claim result.right == original.right or not result.right.is_empty()
 
   proof partners_exist(right, left)
   var grown = original, followed = Selection {}

@@ -65,4 +65,6 @@ test "a grown selection is the smallest of all those that would do" (sketch: Ske
   grown = model.pair().grow(original)
   expect candidates.has(grown)
   expect candidates.all(other => is_part(grown, other))
+  expect grown.left.start < grown.left.end or grown.left == original.left
+  expect grown.right.start < grown.right.end or grown.right == original.right
 }
