@@ -10,7 +10,7 @@ must not panic
 import ./core/closure
 import ./core/gaps
 import ./core/partners { Partners, is_ascending }
-import ./core/places { are_in_order, are_separate }
+import ./core/places { are_ascending, are_in_order, are_separate }
 import ./core/rows { are_mirrored, joins }
 
 pub type Side = places.Side
@@ -119,6 +119,7 @@ pub spec fn Linked.joins(self, side: Side, near: Int, far: Int) -> Bool {
 // Returns every link once, in order of its left end and then its right.
 pub fn Linked.links(self) -> List<Link> {
   claim every link: Link { result.has(link) == @has_link(link) }
+  claim are_ascending(result)
 
   var links = List<Link>()
   for left, row in @left.rows {

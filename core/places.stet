@@ -14,6 +14,15 @@ pub data Link { left: Int, right: Int }
 
 pub fn Link.new(left: Int, right: Int) -> Link { Link { left, right } }
 
+// The links are in order of their left ends and then their right, and none is repeated.
+pub spec fn are_ascending(links: [Link]) -> Bool {
+  every j, link in links {
+    every i in 0..j {
+      links[i].left < link.left or (links[i].left == link.left and links[i].right < link.right)
+    }
+  }
+}
+
 // The items of one sequence from `start` up to but not including `end`.
 pub data Span { start: Int, end: Int }
 
