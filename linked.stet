@@ -98,7 +98,11 @@ pub fn Linked.get(self, side: Side, at: Int) -> edit T? {
   }
 }
 
-pub fn Linked.size(self, side: Side) -> Size { @lane(side).items.size }
+pub fn Linked.size(self, side: Side) -> Size {
+  claim result == @items(side).size
+
+  @lane(side).items.size
+}
 
 pub fn Linked.has_link(self, link: Link) -> Bool {
   claim result == @joins(:left, link.left, link.right)
@@ -214,7 +218,11 @@ pub spec fn Linked.has_same_items(self, other: Linked<T>) -> Bool {
   identical(@items(:left), other.items(:left)) and identical(@items(:right), other.items(:right))
 }
 
-pub fn Linked.has_item(self, side: Side, at: Int) -> Bool { 0 <= at < @size(side) }
+pub fn Linked.has_item(self, side: Side, at: Int) -> Bool {
+  claim result == (@items(side).get(at) is not none)
+
+  0 <= at < @size(side)
+}
 
 fn Linked.check_item(self, side: Side, at: Int) fails Problem {
   if not @has_item(side, at) { fail :no_such_item(side, at) }

@@ -1,8 +1,13 @@
 // The plain values that name places in the two sequences. Positions count from 0.
+//
+// A helper that both the code and its claims call has a claim of its own. Otherwise a slip in it
+// would change a rule and the code together.
 
 pub type Side = left | right
 
 pub fn Side.other(self) -> Side {
+  claim result != self
+
   match self {
     :left => :right
     :right => :left
@@ -12,7 +17,11 @@ pub fn Side.other(self) -> Side {
 // A link between the item at position `left` of one sequence and position `right` of the other.
 pub data Link { left: Int, right: Int }
 
-pub fn Link.new(left: Int, right: Int) -> Link { Link { left, right } }
+pub fn Link.new(left: Int, right: Int) -> Link {
+  claim result.left == left, result.right == right
+
+  Link { left, right }
+}
 
 // The links are in order of their left ends and then their right, and none is repeated.
 pub spec fn are_ascending(links: [Link]) -> Bool {
@@ -26,14 +35,30 @@ pub spec fn are_ascending(links: [Link]) -> Bool {
 // The items of one sequence from `start` up to but not including `end`.
 pub data Span { start: Int, end: Int }
 
-pub fn Span.new(start: Int, end: Int) -> Span { Span { start, end } }
+pub fn Span.new(start: Int, end: Int) -> Span {
+  claim result.start == start, result.end == end
 
-pub fn Span.is_empty(self) -> Bool { @start >= @end }
+  Span { start, end }
+}
 
-pub fn Span.has(self, at: Int) -> Bool { @start <= at < @end }
+pub fn Span.is_empty(self) -> Bool {
+  claim result == not @has(@start)
+
+  @start >= @end
+}
+
+pub fn Span.has(self, at: Int) -> Bool {
+  claim result == any position in @start..@end { position == at }
+
+  @start <= at < @end
+}
 
 // Whether this is a range of a sequence that has `size` items.
-pub fn Span.fits(self, size: Size) -> Bool { 0 <= @start <= @end <= size }
+pub fn Span.fits(self, size: Size) -> Bool {
+  claim result == (@start <= @end and @start >= 0 and @end <= size)
+
+  0 <= @start <= @end <= size
+}
 
 // Whether every item of `inner` is in this span. An empty span is inside any other.
 pub fn Span.contains(self, inner: Span) -> Bool {
@@ -60,6 +85,10 @@ pub spec fn are_separate(spans: [Span]) -> Bool {
 pub data Selection { left: Span = Span(0, 0), right: Span = Span(0, 0) }
 
 pub fn Selection.on(side: Side, span: Span) -> Selection {
+  // 0..0 is the only range that every sequence has.
+  claim result.left == if side == :left { span } else { Span(0, 0) }
+  claim result.right == if side == :right { span } else { Span(0, 0) }
+
   match side {
     :left => Selection { left: span }
     :right => Selection { right: span }
@@ -67,19 +96,31 @@ pub fn Selection.on(side: Side, span: Span) -> Selection {
 }
 
 pub fn Selection.contains(self, inner: Selection) -> Bool {
+  claim result
+    == ((every at in inner.left.start..inner.left.end { @left.has(at) })
+      and every at in inner.right.start..inner.right.end { @right.has(at) })
+
   @left.contains(inner.left) and @right.contains(inner.right)
 }
 
 // A cut through both sequences, with `left` and `right` items before it.
 pub data Cut { left: Int, right: Int }
 
-pub fn Cut.new(left: Int, right: Int) -> Cut { Cut { left, right } }
+pub fn Cut.new(left: Int, right: Int) -> Cut {
+  claim result.left == left, result.right == right
+
+  Cut { left, right }
+}
 
 // A place where both sequences can be cut. Items without links can go on either side of a cut, so
 // it runs from a `first` cut to a `last`, and each sequence can be cut anywhere between them.
 pub data Gap { first: Cut, last: Cut }
 
 pub fn Gap.has(self, cut: Cut) -> Bool {
+  claim result
+    == ((any left in @first.left..=@last.left { left == cut.left })
+      and any right in @first.right..=@last.right { right == cut.right })
+
   @first.left <= cut.left <= @last.left and @first.right <= cut.right <= @last.right
 }
 

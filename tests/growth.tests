@@ -26,6 +26,12 @@ test "a selection with no links stays as it is" {
   expect pair.grow(selection) == selection
 }
 
+test "a side that's left out can be a sequence with no items" {
+  selection = Selection.on(:left, Span(0, 1))
+  expect Linked.new(words("a"), words(""), []).grow(selection) == selection
+  expect Linked.new(words(""), words(""), []).grow(Selection {}) == Selection {}
+}
+
 test "a caret on the other side doesn't stretch the result" {
   grown = sentence().grow(Selection { left: Span(0, 1), right: Span(4, 4) })
   expect grown == Selection { left: Span(0, 1), right: Span(0, 1) }
