@@ -52,6 +52,20 @@ pub type Linked<T: Owned> { left: Lane<T>, right: Lane<T> }
 Lane is Equal
 Linked is Equal
 
+// Two pairs are equal just when they have the same items and links, however each was made.
+pub proof fn equality_is_by_content<T: Owned + Equal>(a: Linked<T>, b: Linked<T>) {
+  spec are_alike =
+    a.items(:left) == b.items(:left) and a.items(:right) == b.items(:right) and a.has_same_links(b)
+  claim (a == b) == are_alike
+
+  if are_alike {
+    links_are_rows(a)
+    links_are_rows(b)
+    rows.same_joins_same_rows(a.left.rows, b.left.rows)
+    rows.same_joins_same_rows(a.right.rows, b.right.rows)
+  }
+}
+
 fn Lane.new(take items: List<T>) -> Lane<T> { Lane { rows: rows.unlinked(items.size), items } }
 
 // The links may come in any order, and one that's repeated counts once.
@@ -216,6 +230,10 @@ pub spec fn names_missing_end(
 
 pub spec fn Linked.has_same_items(self, other: Linked<T>) -> Bool {
   identical(@items(:left), other.items(:left)) and identical(@items(:right), other.items(:right))
+}
+
+pub spec fn Linked.has_same_links(self, other: Linked<T>) -> Bool {
+  every link: Link { @has_link(link) == other.has_link(link) }
 }
 
 pub fn Linked.has_item(self, side: Side, at: Int) -> Bool {

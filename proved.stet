@@ -4,13 +4,16 @@ import ./linked { Cut, Link, Linked, Side, Span }
 
 // Splitting at any offered cut succeeds, and rejoining gives back every item and every link.
 pub fn split_and_rejoin(edit pair: Linked<Int>, cut: Cut) {
+  spec before = old pair
   claim succeeds
-  claim pair.has_same_items(old pair)
-  claim every link: Link { pair.has_link(link) == (old pair).has_link(link) }
+  claim pair.has_same_items(before)
+  claim every link: Link { pair.has_link(link) == before.has_link(link) }
+  claim pair == before
 
   if not pair.cuts().any(gap => gap.has(cut)) { return }
   tail = pair.split_off(cut)
   pair.append(tail)
+  proof linked.equality_is_by_content(pair, before)
 }
 
 // `get` returns the item that's at that position of that side, and none if there isn't one. A

@@ -19,6 +19,19 @@ pub proof fn partners_exist(rows: [Partners], far_rows: [Partners]) {
   claim every row in rows { row.is_within(far_rows.size) }
 }
 
+// There's only one way to store a set of links.
+pub proof fn same_joins_same_rows(a: [Partners], b: [Partners]) {
+  require a.size == b.size
+  require every near: Int, far: Int { joins(a, near, far) == joins(b, near, far) }
+  claim a == b
+
+  prove every near in 0..a.size { a[near] == b[near] } by {
+    prove every far: Int { a[near].holds(far) == joins(a, near, far) }
+    prove every far: Int { a[near].holds(far) == b[near].holds(far) }
+    same_members_sorted(a[near].positions, b[near].positions, (x, y) => x < y)
+  }
+}
+
 pub fn unlinked(size: Size) -> List<Partners> {
   claim result.size == size
   claim every near: Int, far: Int { not joins(result, near, far) }

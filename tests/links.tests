@@ -34,3 +34,11 @@ test "a position that has no item is refused" {
 test "a pair can't start with a link to nothing" {
   expect Linked.new(words("a"), words(""), links("0-0")) fails :no_such_item(:right, 0)
 }
+
+test "pairs are equal only if their items and their links are" {
+  pair = Linked.new(words("a b"), words("x y"), links("0-1 1-0"))
+  expect pair == Linked.new(words("a b"), words("x y"), links("1-0 0-1 1-0"))
+  expect pair != Linked.new(words("a c"), words("x y"), links("0-1 1-0"))
+  expect pair != Linked.new(words("a b"), words("x y z"), links("0-1 1-0"))
+  expect pair != Linked.new(words("a b"), words("x y"), links("0-1 1-1"))
+}
