@@ -36,3 +36,73 @@ pub fn change_in_place(edit pair: Linked<Int>, side: Side, at: Int, item: Int) {
 
   if edit pair.get(side, at) is some(place) { place = item }
 }
+
+// The edits' own claims renumber positions much as their code does. These say what a user would
+// see, with no arithmetic: which item is linked to which.
+pub fn edit_and_compare(edit pair: Linked<Int>, side: Side, span: Span, items: [Int]) {
+  spec before = old pair
+
+  // An item that the edit doesn't involve neither gains nor loses a partner.
+  claim if succeeds {
+    every item: Int, partner: Int {
+      if not items.has(item) and not before.items(side)[span.start..span.end].has(item) {
+        are_linked(pair, side, item, partner) == are_linked(before, side, item, partner)
+      }
+    }
+  }
+
+  // Only a deletion can leave an item of the other side with no links, and no edit links one that
+  // had none.
+  claim if succeeds {
+    every far: Int {
+      if has_partner(before, side, far) {
+        has_partner(pair, side, far) or items.is_empty()
+      } else {
+        not has_partner(pair, side, far)
+      }
+    }
+  }
+
+  pair.replace(side, span, copy items)
+  spec shift = items.size - (span.end - span.start)
+  prove every near: Int, far: Int {
+    if before.joins(side, near, far) and not items.is_empty() {
+      pair.joins(side, if near < span.end { min(near, span.start) } else { near + shift }, far)
+    }
+  }
+}
+
+spec fn are_linked(pair: Linked<Int>, side: Side, item: Int, partner: Int) -> Bool {
+  any near, near_item in pair.items(side) {
+    near_item == item and any far, far_item in pair.items(side.other()) {
+      far_item == partner and pair.joins(side, near, far)
+    }
+  }
+}
+
+spec fn has_partner(pair: Linked<Int>, side: Side, far: Int) -> Bool {
+  any near in 0..pair.size(side) { pair.joins(side, near, far) }
+}
+
+// Deleting what was just inserted gives back the same pair.
+pub fn insert_and_delete(edit pair: Linked<Int>, side: Side, at: Int, items: [Int]) {
+  spec before = old pair
+  claim succeeds == (0 <= at <= before.size(side))
+  claim pair == before
+
+  pair.insert(side, at, copy items)
+  pair.delete(side, Span(at, at + items.size))
+  proof linked.equality_is_by_content(pair, before)
+}
+
+// Merging the pieces of a split item gives back the same pair.
+pub fn split_and_merge(edit pair: Linked<Int>, side: Side, at: Int, pieces: [Int]) {
+  spec before = old pair
+  claim succeeds == not (before.has_item(side, at) and pieces.is_empty())
+  claim pair == before
+
+  item = copy pair.get(side, at) else return
+  pair.split(side, at, copy pieces)
+  pair.merge(side, Span(at, at + pieces.size), item)
+  proof linked.equality_is_by_content(pair, before)
+}

@@ -128,3 +128,15 @@ test "links follow their items through any edits" (first_links: List<(u8, u8)>, 
     expect pair == model.pair()  // This also compares the links as the right side has them.
   }
 }
+
+test "an insertion can be deleted, and a split can be merged, without a trace" {
+  side = each(Side.all)
+  at = each(0..5)
+  var pair = sentence()
+  pair.insert(side, at, words("x y"))
+  pair.delete(side, Span(at, at + 2))
+  expect pair == sentence()
+  pair.split(side, at, words("x y z"))
+  pair.merge(side, Span(at, at + 3), sentence().items(side)[at])
+  expect pair == sentence()
+}
