@@ -1,33 +1,49 @@
-// Runs every call on a million items a side, in the shapes that would make a slow method quadratic,
-// and prints how long each took.
+// Runs the calls on a million items a side, in the shapes that would make a slow method quadratic,
+// and fails if one gives a wrong answer or takes too long.
 
-import linked { Cut, Link, Linked, Selection, Side, Span }
+import linked { Cut, Link, Linked, Problem, Selection, Side, Span }
+import tasks
 
 const size = 1_000_000
 
-fn check(title: Str, holds: fn() -> Bool fails linked.Problem) {
+// A check takes well under a second, and one that's quadratic takes minutes. This is
+// CPU time, so a busy machine doesn't use it up.
+const time_limit = 10s
+
+fn timed<R: Copy + Owned>(title: Str, work: concurrent fn() -> R fails Problem) -> R {
   start = Clock.monotonic()
-  if not holds() { panic("wrong answer: {title}") }
+  limits = tasks.Limits { cpu: :total(time_limit) }
+  outcome = tasks.isolated(limits, work) catch tasks.StopReport(report) {
+    panic("stopped: {title}: {report}")
+  }
+
   Console.print("{title}: {Clock.monotonic() - start}")
+  outcome
+}
+
+fn check(title: Str, holds: concurrent fn() -> Bool fails Problem) {
+  if not timed(title, holds) { panic("wrong answer: {title}") }
 }
 
 fn numbers() -> List<Int> { List.filled_by(size, at => at) }
 
 // Neighbors have swapped places, so there's a cut after every second item.
 fn check_swaps() {
-  var pair = Linked<Int>.new([], [], [])
-  check("build item by item", () => {
+  original = timed("build item by item", () => {
+    var pair = Linked<Int>.new([], [], [])
     for at in 0..size by 2 {
       for side in Side.all { pair.insert(side, at, [at, at + 1]) }
       pair.link(Link(at, at + 1))
       pair.link(Link(at + 1, at))
     }
 
-    pair.size(:right) == size
+    pair
   })
 
-  original = copy pair
+  if original.size(:right) != size { panic("wrong answer: build item by item") }
+
   check("four edits at the start", () => {
+    var pair = copy original
     pair.insert(:left, 0, [-1])
     pair.delete(:left, Span(0, 1))
     pair.split(:right, 0, [-1, -2])
@@ -35,10 +51,26 @@ fn check_swaps() {
     pair.has_link(Link(size - 1, size - 2))
   })
 
-  check("100,000 edits at the end", () => {
-    for _ in 0..50_000 {
-      pair.split(:left, size - 1, [-1, -2])
-      pair.merge(:left, Span(size - 1, size + 1), size - 1)
+  for side in Side.all {
+    check("250,000 edits at the {side} end", () => {
+      var pair = copy original
+      for _ in 0..50_000 {
+        pair.split(side, size - 1, [-1, -2])
+        pair.merge(side, Span(size - 1, size + 1), -3)
+        pair.insert(side, size - 1, [-4])
+        pair.delete(side, Span(size - 1, size))
+        pair.replace(side, Span(size - 1, size), [size - 1])
+      }
+
+      pair == original
+    })
+  }
+
+  check("read, unlink and link each item", () => {
+    var pair = copy original
+    for at in 0..size {
+      if pair.get(:left, at) != at or pair.partners(:right, at) != [at ^ 1] { return false }
+      if not pair.unlink(Link(at, at ^ 1)) or not pair.link(Link(at, at ^ 1)) { return false }
     }
 
     pair == original
@@ -46,17 +78,19 @@ fn check_swaps() {
 
   check("project and grow each item", () => {
     for at in 0..size {
-      if pair.project(:right, Span(at, at + 1)) != [Span(at ^ 1, (at ^ 1) + 1)] { return false }
-      if pair.grow(Selection.on(:left, Span(at, at + 1))).left != Span(at, at + 1) { return false }
+      if original.project(:right, Span(at, at + 1)) != [Span(at ^ 1, (at ^ 1) + 1)] { return false }
+      if original.grow(Selection.on(:left, Span(at, at + 1))).left != Span(at, at + 1) {
+        return false
+      }
     }
 
     true
   })
 
-  check("list the links", () => pair.links().size == size)
-  check("find the cuts", () => pair.cuts().size == size / 2 + 1)
+  check("list the links", () => original.links().size == size)
+  check("find the cuts", () => original.cuts().size == size / 2 + 1)
   check("split at every cut and rejoin", () => {
-    var pieces = List<Linked<Int>>()
+    var pair = copy original, pieces = List<Linked<Int>>()
     for gap in reverse pair.cuts() { pieces.push(pair.split_off(gap.first)) }
     while pieces.pop() is some(piece) { pair.append(piece) }
     pair == original
@@ -66,7 +100,7 @@ fn check_swaps() {
 // Each link leads to the next, so a selection grows by one item at a time.
 fn check_chain() {
   links = List.filled_by(2 * size - 1, at => Link(at / 2, (at + 1) / 2))
-  pair = Linked.new(numbers(), numbers(), links)
+  pair = timed("build a chain", () => Linked.new(numbers(), numbers(), links))
   all = Span(0, size)
   check("grow along a chain", () => {
     pair.grow(Selection.on(:left, Span(size / 2, size / 2 + 1)))
@@ -90,7 +124,7 @@ fn check_star() {
 }
 
 fn check_unlinked() {
-  pair = Linked.new(numbers(), numbers(), [])
+  pair = timed("build with no links", () => Linked.new(numbers(), numbers(), []))
   check("find the cuts with no links", () => pair.cuts().size == 1 and pair.can_cut(Cut(0, size)))
 }
 
