@@ -61,7 +61,6 @@ pub proof fn equality_is_by_content<T: Owned + Equal>(a: Linked<T>, b: Linked<T>
 
   if are_alike {
     links_are_rows(a)
-    links_are_rows(b)
     rows.same_joins_same_rows(a.left.rows, b.left.rows)
     rows.same_joins_same_rows(a.right.rows, b.right.rows)
   }

@@ -30,6 +30,8 @@ pub fn find(rows: [Partners], right_size: Size) -> List<Gap> {
     }
 
     invariant first.right == 0 or reaches(rows, Span(0, first.left), first.right - 1)
+
+    // The next gap starts at `first`, so this keeps the gaps in order.
     invariant every gap in gaps { gap.last.left < first.left and gap.last.right < first.right }
     invariant every cut: Cut {
       (cut.left < first.left and is_clean(rows, right_size, cut))

@@ -27,8 +27,6 @@ pub proof fn same_joins_same_rows(a: [Partners], b: [Partners]) {
   claim a == b
 
   prove every near in 0..a.size { a[near] == b[near] } by {
-    prove every far: Int { a[near].holds(far) == joins(a, near, far) }
-    prove every far: Int { a[near].holds(far) == b[near].holds(far) }
     same_members_sorted(a[near].positions, b[near].positions, (x, y) => x < y)
   }
 }
