@@ -18,11 +18,13 @@
 4. A grown selection contains the original, no link leaves it, and no smaller one would do.
 5. Every cut that's offered breaks no link, and every cut that breaks no link is offered.
 6. Splitting at an offered cut and rejoining gives back every item and every link.
-7. A call that's refused changes nothing.
+7. A call that's refused changes nothing, and its problem names what was really wrong.
 
 ## Other rules
 - A link that's given twice counts once, and so does one that two merged items both had.
 - An item that's inserted between two items with the same partner still has no links.
 - Deleting an item never deletes its partners, even if that leaves them with no links.
 - `grow` returns an empty range as it was given, unless a link pulls something in on that side.
+- A refused `insert` names its position as an empty range, such as 6..6.
+- A split or merge of nothing, at a place that doesn't exist, is refused for the place.
 - `unlink` is refused if either item doesn't exist, while `has_link` just answers no.

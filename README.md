@@ -31,14 +31,14 @@ fn main() {
 demo/main.stet is a longer example. Build it with `stet build demo/main.stet -o tmp/demo`.
 
 ## Calls
-A `Linked<T>` has a `:left` and a `:right` side, both with items of type `T`. If your two sides hold different things, make `T` a variant. Positions count from 0, and `Span(start, end)` leaves out `end`. A call that's given a position or range that doesn't exist fails with a `Problem`, and changes nothing.
+A `Linked<T>` has a `:left` and a `:right` side, both with items of type `T`. If your two sides hold different things, make `T` a variant. Positions count from 0, and `Span(start, end)` leaves out `end`. A call that's given a position or range that doesn't exist fails with a `Problem` that names it, and changes nothing.
 
 | Call | What it does |
 |-|-|
 | `Linked.new(left, right, links)` | Makes a pair. The links may come in any order. |
 | `items(side)`, `size(side)`, `has_item(side, at)` | Read one sequence. |
 | `get(side, at)` | Returns one item or none. Changing it in place keeps its links. |
-| `links()`, `has_link(link)`, `partners(side, at)` | Read the links. |
+| `links()`, `has_link(link)`, `partners(side, at)` | Read the links. Both lists are in ascending order, `links()` by left end and then right. |
 | `link(link)`, `unlink(link)` | Add or remove a link, and say whether that changed anything. |
 | `insert(side, at, items)` | Inserts items, which have no links. |
 | `delete(side, span)` | Removes items and their links, and returns the items. |
@@ -61,13 +61,23 @@ A `Linked<T>` has a `:left` and a `:right` side, both with items of type `T`. If
 ## What's proved
 - A link never points at an item that isn't there, and it's the same from both sides.
 - Making a pair, linking, unlinking and each of the five edits leave exactly the items and links that the table says, and every other link stays with its items.
+- An item that an edit of its sequence doesn't involve keeps the same partners. Only a deletion can leave an item of the other side with no links. Deleting what was just inserted, or merging what was just split, gives back the same pair (proved.stet).
+- `get` returns the item at that position of that side, or none if there isn't one. Storing an item through it changes no other item and no link (proved.stet).
+- `links` and `partners` list every link that they should, once and in order.
 - `project` and `cover` return exactly what the table says.
-- A grown selection contains the original and no link leaves it, and it lies inside every other such selection.
+- A grown selection contains the original and no link leaves it, and it lies inside every other such selection. An empty range comes back as it was given, unless a link pulls something in on that side.
 - `cuts` and `can_cut` offer every cut that breaks no link, and no other.
 - Splitting at an offered cut succeeds, and rejoining gives back every item and every link (proved.stet).
+- Two pairs are `==` just when they have the same items and links, however each was made.
 - A call fails only for a position, range or cut that doesn't exist, a cut that would break a link, or a split or merge of nothing. A call that fails changes nothing.
+- A `Problem` gives the true reason. It names a position, range or cut that was given and doesn't exist, or a link that exists and that the cut would break. If there are several, the claims don't say which.
+- The work of `cover` is at most proportional to its range, that of `grow` to its result, of `can_cut` to the items after the cut, of `cuts` to the left side, and of `links` to the left side and the links. That of `has_link` has a fixed limit.
 - No call panics, though memory can run out.
 
-The proofs are checked for items of type Int. The code never looks inside an item.
+The proofs are checked for items of type Int. Apart from `==`, the code never looks inside an item. The limits on work count steps in Stet's model of a program, and not time.
 
-These are only tested: that `links()` is in order and has no repeats, changes made through `get`, `==` on two pairs, the wording of problems, and speed. The tests also compare edits, projection, growth and cuts with a plain model, and test/large.stet runs a million items a side.
+## What's only tested
+- The wording of problems.
+- The speed of the other calls: making a pair, `get`, `partners`, `link`, `unlink`, the edits, `project`, `split_off` and `append`. test/large.stet runs them on a million items a side, and fails if a check takes 10 s of CPU time, where each should take well under one. That catches a call that visits the whole pair when it needn't, but not one that's a few times slower. The times under Speed were measured, and nothing checks them.
+
+The tests also compare edits, projection, growth and cuts with a plain model.
