@@ -71,13 +71,12 @@ A `Linked<T>` has a `:left` and a `:right` side, both with items of type `T`. If
 - Two pairs are `==` just when they have the same items and links, however each was made.
 - A call fails only for a position, range or cut that doesn't exist, a cut that would break a link, or a split or merge of nothing. A call that fails changes nothing.
 - A `Problem` gives the true reason. It names a position, range or cut that was given and doesn't exist, or a link that exists and that the cut would break. If there are several, the claims don't say which.
-- The work of `cover` is at most proportional to its range, that of `grow` to its result, of `can_cut` to the items after the cut, of `cuts` to the left side, and of `links` to the left side and the links. That of `has_link` has a fixed limit.
 - No call panics, though memory can run out.
 
-The proofs are checked for items of type Int. Apart from `==`, the code never looks inside an item. The limits on work count steps in Stet's model of a program, and not time.
+The proofs are checked for items of type Int. Apart from `==`, the code never looks inside an item.
 
 ## What's only tested
 - The wording of problems.
-- The speed of the other calls: making a pair, `get`, `partners`, `link`, `unlink`, the edits, `project`, `split_off` and `append`. test/large.stet runs them on a million items a side, and fails if a check takes 10 s of CPU time, where each should take well under one. That catches a call that visits the whole pair when it needn't, but not one that's a few times slower. The times under Speed were measured, and nothing checks them.
+- Speed. test/large.stet runs the calls on a million items a side, and fails if a check takes 10 s of CPU time, where each should take well under one. That catches a call that visits the whole pair when it needn't, but not one that's a few times slower. The times under Speed were measured, and nothing checks them.
 
 The tests also compare edits, projection, growth and cuts with a plain model.

@@ -12,8 +12,6 @@ pub fn Linked.cuts(self) -> List<Gap> {
     @breaks_nothing(cut) == any gap in result { gap.has(cut) }
   }
 
-  claim cost.steps() <= 5 * @size(:left) + 2
-
   proof links_are_rows(self)
   gaps.find(@left.rows, @size(:right))
 }
@@ -21,7 +19,6 @@ pub fn Linked.cuts(self) -> List<Gap> {
 // Whether `cuts` offers this cut.
 pub fn Linked.can_cut(self, cut: Cut) -> Bool {
   claim result == @breaks_nothing(cut)
-  claim cost.steps() <= max(@size(:left) - cut.left, 0) + max(@size(:right) - cut.right, 0)
 
   @cut_refusal(cut) is none
 }

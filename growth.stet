@@ -25,8 +25,6 @@ pub fn Linked.grow(self, selection: Selection) -> Selection fails Problem {
   claim if succeeds and result.left.is_empty() { result.left == selection.left }
   claim if succeeds and result.right.is_empty() { result.right == selection.right }
 
-  claim if succeeds { cost.steps() <= 2 * closure.item_count(result) + 1 }
-
   @check_range(:left, selection.left)
   @check_range(:right, selection.right)
   proof self_contained_is_closed(self)

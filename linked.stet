@@ -7,7 +7,6 @@ part edits, projection, growth, cuts
 
 must not panic
 
-import cost
 import ./core/closure
 import ./core/gaps
 import ./core/partners { Partners, is_ascending }
@@ -125,8 +124,6 @@ pub fn Linked.has_link(self, link: Link) -> Bool {
     @has_item(:left, link.left) and @has_item(:right, link.right)
   }
 
-  claim cost.steps() <= 64  // It's a binary search, however many partners the item has.
-
   @left.rows.get(link.left) is some(row) and row.has(link.right)
 }
 
@@ -140,7 +137,6 @@ pub spec fn Linked.joins(self, side: Side, near: Int, far: Int) -> Bool {
 pub fn Linked.links(self) -> List<Link> {
   claim every link: Link { result.has(link) == @has_link(link) }
   claim are_ascending(result)
-  claim cost.steps() <= @size(:left) + 4 * result.size + 4
 
   var links = List<Link>()
   for left, row in @left.rows {

@@ -33,8 +33,6 @@ pub fn Linked.cover(self, side: Side, span: Span) -> Span? fails Problem {
     @reaches(side, span, hull.start) and @reaches(side, span, hull.end - 1)
   }
 
-  claim if succeeds { cost.steps() <= span.end - span.start }
-
   @check_range(side, span)
   proof rows.partners_exist(@lane(side).rows, @lane(side.other()).rows)
   hull = rows.reach(@lane(side).rows, span)

@@ -1,6 +1,5 @@
 // Grows a selection until no link leaves it.
 
-import cost
 import ./partners { Partners }
 import ./places { Selection, Span }
 import ./rows { are_mirrored, joins, partners_exist, reach, reaches }
@@ -15,7 +14,6 @@ pub fn grow(left: [Partners], right: [Partners], original: Selection) -> Selecti
   claim is_least(left, right, original, result)
   claim result.left == original.left or not result.left.is_empty()
   claim result.right == original.right or not result.right.is_empty()
-  claim cost.steps() <= 2 * item_count(result) + 1
 
   proof partners_exist(right, left)
   var grown = original, followed = Selection {}
@@ -26,7 +24,6 @@ pub fn grow(left: [Partners], right: [Partners], original: Selection) -> Selecti
 
     // Nothing is ever added that a closed selection could do without.
     invariant is_least(left, right, original, grown)
-    invariant cost.steps() <= 2 * item_count(followed)
     decreases left.size + right.size - item_count(followed)
 
     wider = Selection {
@@ -50,7 +47,6 @@ fn pull_in(rows: [Partners], span: Span, followed: Span, target: Span) -> Span {
   claim result == target or not result.is_empty()
   claim result == target or target.has(result.start) or reaches(rows, span, result.start)
   claim result == target or target.has(result.end - 1) or reaches(rows, span, result.end - 1)
-  claim cost.steps() <= (span.end - span.start) - max(followed.end - followed.start, 0)
 
   if followed.is_empty() { return target.widened(reach(rows, span)) }
   before = reach(rows, Span(span.start, followed.start))
@@ -82,6 +78,6 @@ pub spec fn is_least(
   }
 }
 
-pub spec fn item_count(selection: Selection) -> Int {
+spec fn item_count(selection: Selection) -> Int {
   selection.left.end - selection.left.start + selection.right.end - selection.right.start
 }

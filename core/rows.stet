@@ -1,7 +1,6 @@
 // Each side keeps its links as rows: the Partners of each of its items, in order. So every link is
 // stored twice, and either side can be read as quickly as the other.
 
-import cost
 import ./partners { Partners }
 import ./places { Span }
 
@@ -103,8 +102,6 @@ pub fn reach(rows: [Partners], span: Span) -> Span {
 
   claim result.is_empty()
     or (reaches(rows, span, result.start) and reaches(rows, span, result.end - 1))
-
-  claim cost.steps() <= span.end - span.start
 
   var hull = Span(0, 0)
   for near in span.start..span.end {

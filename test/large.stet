@@ -87,6 +87,23 @@ fn check_swaps() {
     true
   })
 
+  check("cover each item", () => {
+    for at in 0..size {
+      if original.cover(:left, Span(at, at + 1)) != Span(at ^ 1, (at ^ 1) + 1) { return false }
+    }
+
+    true
+  })
+
+  check("try cuts near the end", () => {
+    for trial in 0..size {
+      at = size - trial % 8
+      if original.can_cut(Cut(at, at)) != (at % 2 == 0) { return false }
+    }
+
+    true
+  })
+
   check("list the links", () => original.links().size == size)
   check("find the cuts", () => original.cuts().size == size / 2 + 1)
   check("split at every cut and rejoin", () => {
@@ -120,6 +137,12 @@ fn check_star() {
     pair.split(:left, 0, [1, 2])
     pair.merge(:right, Span(0, size), 0)
     pair.links() == [Link(0, 0), Link(1, 0)]
+  })
+
+  check("look up each link of a star", () => {
+    links = List.filled_by(size, at => Link(0, at))
+    pair = Linked.new([0], numbers(), links)
+    links.all(link => pair.has_link(link))
   })
 }
 
