@@ -1,17 +1,18 @@
 // Keeps many small pairs that were made from long ones, and fails if they hold on to the memory of
 // what they no longer have.
 
-import linked { Cut, Link, Linked, Problem }
+import linked { Cut, Link, Linked, Problem, Side, Span }
 import tasks
 
-// Returns false, and says why, if the work needs more memory than that.
-fn fits(title: Str, megabytes: Int, work: concurrent fn() -> Int fails Problem) -> Bool {
+// Returns false, and says why, if the check needs more memory than that.
+fn fits(title: Str, megabytes: Int, holds: concurrent fn() -> Bool fails Problem) -> Bool {
   limits = tasks.Limits { memory: megabytes << 20 }
-  _ = tasks.isolated(limits, work) catch tasks.StopReport(report) {
+  is_right = tasks.isolated(limits, holds) catch tasks.StopReport(report) {
     Console.print("{title}: {report}")
     return false
   }
 
+  if not is_right { panic("wrong answer: {title}") }
   true
 }
 
@@ -30,10 +31,73 @@ fn sentences_fit() -> Bool {
       sentences.push(replace(edit rest, tail))
     }
 
-    sentences.size
+    links = word_for_word(20).links()
+    sentences.all(sentence => sentence.links() == links)
+      and Side.all.all(
+        side => sentences.flat_map(sentence => copy sentence.items(side)) == numbers(20_000)
+      )
+  })
+}
+
+const long = 10_000
+const short = 10
+
+// In the last two, one item is linked to all of the other side, as in a summary.
+type Shape = word_for_word | hub_on_left | hub_on_right
+
+// Each call that can take many items out of a pair.
+type Call = split_off | delete | merge | replace
+
+// Which few items of a long sequence are left.
+type Kept = first | last
+
+fn long_pair(shape: Shape) -> Linked<Int> {
+  match shape {
+    :word_for_word => word_for_word(long)
+    :hub_on_left => Linked.new([0], numbers(long), List.filled_by(long, at => Link(0, at)))
+    :hub_on_right => Linked.new(numbers(long), [0], List.filled_by(long, at => Link(at, 0)))
+  }
+}
+
+fn excerpt(take pair: Linked<Int>, call: Call, kept: Kept) -> Linked<Int> {
+  dropped = if kept == :first { Span(short, long) } else { Span(0, long - short) }
+  for side in Side.all {
+    if pair.size(side) < long { continue }
+    match call {
+      :delete => pair.delete(side, dropped)
+      :merge => pair.merge(side, dropped, 0)
+      :replace => pair.replace(side, dropped, [0, 1])
+      :split_off => {
+        at = if kept == :first { short } else { long - short }
+        tail = pair.split_off(Cut(at, at))
+        return if kept == :first { pair } else { tail }
+      }
+    }
+  }
+
+  pair
+}
+
+// A pair needs memory for what it has now, however it came to be small. There's room here for one
+// long pair and the excerpts. If each excerpt held on to even one long list, they'd take 16 MB.
+fn excerpts_fit(shape: Shape, call: Call, kept: Kept) -> Bool {
+  original = long_pair(shape)
+  fits("keep the {kept} items by {call}, {shape}", 4, () => {
+    excerpts = List.filled_by(200, _ => excerpt(copy original, call, kept))
+    excerpts.all(pair => short <= pair.links().size < 2 * short)
   })
 }
 
 fn main() -> u8 {
-  if sentences_fit() { 0 } else { 1 }
+  var passed = sentences_fit()
+  for shape in Shape.all {
+    for call in Call.all {
+      if call == :split_off and shape != :word_for_word { continue }  // A hub can't be cut.
+      for kept in Kept.all {
+        if not excerpts_fit(shape, call, kept) { passed = false }
+      }
+    }
+  }
+
+  if passed { 0 } else { 1 }
 }
