@@ -108,7 +108,9 @@ fn Lane.split_off(edit self, at: Size, far_at: Size) -> Lane<T> {
   require at <= @items.size, at <= @rows.size
   proved require every row in @rows { row.is_within(Size.largest()) }
 
-  Lane { items: @items.split_off(at), rows: rows.split_off(edit @rows, at, far_at) }
+  items = @items.split_off(at)
+  free_spare(edit @items, items.size)
+  Lane { items, rows: rows.split_off(edit @rows, at, far_at) }
 }
 
 fn Lane.append(edit self, take tail: Lane<T>, far_size: Size) {

@@ -164,7 +164,9 @@ fn Lane.replace(
   rows.splice(edit @rows, edit far_rows, span, items.size)
   following = @items.split_off(span.end)
   replaced = @items.split_off(span.start)
+  removed = replaced.size - items.size
   @items.append(items)
   @items.append(following)
+  free_spare(edit @items, removed)
   replaced
 }

@@ -11,6 +11,7 @@ import ./core/closure
 import ./core/gaps
 import ./core/partners { Partners, is_ascending }
 import ./core/places { are_ascending, are_in_order, are_separate }
+import ./core/room { free_spare }
 import ./core/rows { are_mirrored, joins }
 
 pub type Side = places.Side

@@ -1,6 +1,7 @@
 // The positions on the other side that one item is linked to.
 
 import ./places { Span, are_separate }
+import ./room { free_spare }
 
 pub type Partners { pub readonly positions: List<Int> = [] }
   claim is_ascending(@positions)
@@ -117,6 +118,8 @@ pub fn Partners.follow(edit self, span: Span, count: Size) {
     prove every position in span.start..span.start + count {
       @positions[first + position - span.start] == position
     }
+
+    free_spare(edit @positions, after - first - count)
   }
 }
 

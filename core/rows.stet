@@ -3,6 +3,7 @@
 
 import ./partners { Partners }
 import ./places { Span }
+import ./room { free_spare }
 
 // Whether the item at `near` is linked to the one at `far` on the other side.
 pub spec fn joins(rows: [Partners], near: Int, far: Int) -> Bool {
@@ -58,6 +59,7 @@ pub fn splice(edit rows: List<Partners>, edit far_rows: List<Partners>, span: Sp
 
   inherited = Partners.union(rows[span.start..span.end])
   rows.replace_range(span.start, span.end, List.filled(count, inherited))
+  free_spare(edit rows, span.end - span.start - count)
 }
 
 // Follows an edit on the other side, where `count` new items have replaced those in `span`.
@@ -147,6 +149,7 @@ pub fn split_off(edit rows: List<Partners>, at: Size, far_at: Size) -> List<Part
   }
 
   var tail = rows.split_off(at)
+  free_spare(edit rows, tail.size)
   follow(edit tail, Span(0, far_at), 0)
   tail
 }
