@@ -55,8 +55,10 @@ A `Linked<T>` has a `:left` and a `:right` side, both with items of type `T`. If
 
 `Cut(left, right)` counts the items before it on each side. Unlinked items can go on either side of a cut, so `cuts()` returns each place as a `Gap` with a `first` and a `last` cut, and each sequence can be cut anywhere between the two.
 
-## Speed
-`project`, `cover` and `grow` only visit the items that they select, and their links. `can_cut`, `split_off` and `append` only visit the tail, and `cuts` visits each item twice. An edit renumbers the links that come after it, so with a million items a side it takes about 30 ms at the start, and under a microsecond at the end unless links reach far back from there. To make many changes throughout a long pair, build a new one.
+## Speed and memory
+`project`, `cover` and `grow` only visit the items that they select, and their links. `can_cut`, `split_off` and `append` take time in proportion to the tail, and `cuts` visits each item twice. An edit renumbers the links that come after it, so with a million items a side it takes about 30 ms at the start, and under a microsecond at the end unless links reach far back from there. To make many changes throughout a long pair, build a new one.
+
+A call that takes out most of a sequence frees its memory, so it's cheap to keep small pieces of a long pair. A pair that shrinks a little at a time keeps its spare room, as a list does.
 
 ## What's proved
 - A link never points at an item that isn't there, and it's the same from both sides.
@@ -77,6 +79,7 @@ The proofs are checked for items of type Int. Apart from `==`, the code never lo
 
 ## What's only tested
 - The wording of problems.
-- Speed. test/large.stet runs the calls on a million items a side, and fails if a check takes 10 s of CPU time, where each should take well under one. That catches a call that visits the whole pair when it needn't, but not one that's a few times slower. The times under Speed were measured, and nothing checks them.
+- Speed. test/large.stet runs the calls on a million items a side, and fails if a check takes 10 s of CPU time, where each should take well under one. That catches a call that visits the whole pair when it needn't, but not one that's a few times slower. The times above were measured, and nothing checks them.
+- Memory. test/memory.stet makes small pairs from long ones by each call that can, and fails if they hold on to the long ones' memory.
 
 The tests also compare edits, projection, growth and cuts with a plain model.
