@@ -9,6 +9,14 @@
   between them.
 - **Does an empty range in a selection have to stay inside the grown one?** No. It holds no items, so
   any range contains it, and a caret on one side doesn't stretch the selection to reach it.
+- **Should `replace` of many items by many link every new one to every old partner?** It does, so
+  that no link is lost, but the links multiply: 10,000 words replaced by 10,000 make 100 million.
+  It could instead refuse unless the old or the new items number at most one.
+- **How long a pair has to be quick to edit all over?** The spec gives no size. Links are stored by
+  position, so reading is quick, and an edit takes time in proportion to what follows it. Editing
+  every word of 40,000 takes 3 to 6 s, and that grows with the square of the length. If the last
+  item is linked to both ends of a million, even an edit there takes 3 ms. A tree would make every
+  edit quick, but reading would be slower, and `items` couldn't return a slice.
 
 ## Rules that must always hold
 1. A link never points at an item that isn't there, and it looks the same from both sides.
@@ -28,3 +36,4 @@
 - A refused `insert` names its position as an empty range, such as 6..6.
 - A split or merge of nothing, at a place that doesn't exist, is refused for the place.
 - `unlink` is refused if either item doesn't exist, while `has_link` just answers no.
+- A refused call doesn't hand back the items that it was given, which matters if they can't be copied.

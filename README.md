@@ -56,7 +56,12 @@ A `Linked<T>` has a `:left` and a `:right` side, both with items of type `T`. If
 `Cut(left, right)` counts the items before it on each side. Unlinked items can go on either side of a cut, so `cuts()` returns each place as a `Gap` with a `first` and a `last` cut, and each sequence can be cut anywhere between the two.
 
 ## Speed and memory
-`project`, `cover` and `grow` only visit the items that they select, and their links. `can_cut`, `split_off` and `append` take time in proportion to the tail, and `cuts` visits each item twice. An edit renumbers the links that come after it, so with a million items a side it takes about 30 ms at the start, and under a microsecond at the end unless links reach far back from there. To make many changes throughout a long pair, build a new one.
+`project`, `cover` and `grow` only visit the items that they select, and their links. `can_cut`, `split_off` and `append` take time in proportion to the tail, and `cuts` visits each item twice. An edit renumbers the links that come after it, so with a million items a side it takes about 30 ms at the start, and under a microsecond at the end unless links reach far back from there. `link` and `unlink` take time in proportion to the links that their two items have.
+
+So on a long pair:
+- To change an item and keep its links, use `get` and not `replace`. To make many other changes throughout, build a new pair.
+- To cut it into many pieces, go from the last cut to the first. With 100,000 items a side in 5,000 pieces, that takes 5 ms, and the other way takes 2 s.
+- To rewrite a long passage, `delete` it and `insert` the new one. `replace` links every new item to every old partner, so for 10,000 linked words it makes 100 million links, in 1.5 GB.
 
 A call that takes out most of a sequence frees its memory, so it's cheap to keep small pieces of a long pair. A pair that shrinks a little at a time keeps its spare room, as a list does.
 
@@ -79,7 +84,7 @@ The proofs are checked for items of type Int. Apart from `==`, the code never lo
 
 ## What's only tested
 - The wording of problems.
-- Speed. test/large.stet runs the calls on a million items a side, and fails if a check takes 10 s of CPU time, where each should take well under one. That catches a call that visits the whole pair when it needn't, but not one that's a few times slower. The times above were measured, and nothing checks them.
+- Speed. test/large.stet runs the calls on a million items a side, and fails if a check takes 10 s of CPU time, where each should take well under one. That catches one of those checks becoming quadratic, but not a few times slower. It doesn't time the slow uses that are described above. The times above were measured, and nothing checks them.
 - Memory. test/memory.stet makes small pairs from long ones by each call that can, and fails if they hold on to the long ones' memory.
 
 The tests also compare edits, projection, growth and cuts with a plain model.
