@@ -1,22 +1,7 @@
 # Notes
 
 ## Open questions about the spec
-- **Which links do the pieces of a split item get?** Each piece gets all of them, since the package
-  can't know which piece means what, and dropping one would be a silent loss. The caller can unlink
-  the rest.
-- **May a cut pair the start of one sequence with the end of the other?** No. A cut keeps the two
-  starts together and the two ends together, so two halves that have swapped places offer no cut
-  between them.
-- **Does an empty range in a selection have to stay inside the grown one?** No. It holds no items, so
-  any range contains it, and a caret on one side doesn't stretch the selection to reach it.
-- **Should `replace` of many items by many link every new one to every old partner?** It does, so
-  that no link is lost, but the links multiply: 10,000 words replaced by 10,000 make 100 million.
-  It could instead refuse unless the old or the new items number at most one.
-- **How long a pair has to be quick to edit all over?** The spec gives no size. Links are stored by
-  position, so reading is quick, and an edit takes time in proportion to what follows it. Editing
-  every word of 40,000 takes 3 to 6 s, and that grows with the square of the length. If the last
-  item is linked to both ends of a million, even an edit there takes 3 ms. A tree would make every
-  edit quick, but reading would be slower, and `items` couldn't return a slice.
+None.
 
 ## Rules that must always hold
 1. A link never points at an item that isn't there, and it looks the same from both sides.
@@ -26,9 +11,16 @@
 4. A grown selection contains the original, no link leaves it, and no smaller one would do.
 5. Every cut that's offered breaks no link, and every cut that breaks no link is offered.
 6. Splitting at an offered cut and rejoining gives back every item and every link.
-7. A call that's refused changes nothing, and its problem names what was really wrong.
+7. A call that's refused changes nothing, and its problem names what was really wrong. A revision is
+   refused as a whole.
+8. After a revision, two items are linked just when the old items that they stand for had a link
+   between them. Moving never loses or adds an item or a link.
+9. A revision's record says exactly where each old item went, whatever is done to the pair later.
 
 ## Other rules
+- A cut keeps the two starts together and the two ends together, so two halves that have swapped
+  places offer no cut between them.
+- An empty range in a selection holds no items, so it doesn't stretch the grown selection to reach it.
 - A link that's given twice counts once, and so does one that two merged items both had.
 - An item that's inserted between two items with the same partner still has no links.
 - Deleting an item never deletes its partners, even if that leaves them with no links.
@@ -37,3 +29,9 @@
 - A split or merge of nothing, at a place that doesn't exist, is refused for the place.
 - `unlink` is refused if either item doesn't exist, while `has_link` just answers no.
 - A refused call doesn't hand back the items that it was given, which matters if they can't be copied.
+- A revision returns one list of old items for each change, and a move's is empty.
+- Two changes that clash are named in list order, whichever of them is inside the other.
+- In a revision, an insertion at a place that doesn't exist is refused for its empty range.
+- A move that arrives at the edge of a moved range stays behind, as an insertion does.
+- A move to an edge of its own range still arrives there in list order, so it can change places with
+  an insertion or another move.
