@@ -3,12 +3,15 @@
 
 pub module
 
-part edits, projection, growth, cuts
+part edits, changes, revisions, projection, growth, cuts
 
 must not panic
 
 import ./core/closure
 import ./core/gaps
+import ./core/layout { Piece }
+import ./core/lineage { Lineage }
+import ./core/owners { Owners }
 import ./core/partners { Partners, is_ascending }
 import ./core/places { are_ascending, are_in_order, are_separate }
 import ./core/room { free_spare }
@@ -29,6 +32,8 @@ pub type Problem =
   | nothing_to_merge
   | no_such_cut(Cut)
   | breaks_link(Link)
+  | bad_change(Int, Fault)          // A change is named by its position in the revision's list.
+  | changes_clash(Int, Int, Clash)  // The earlier of the two comes first.
 
 Problem is Shown {
   fn text(self) -> Text {
@@ -39,6 +44,8 @@ Problem is Shown {
       :nothing_to_merge => "an empty range can't be merged"
       :no_such_cut(cut) => "the cut at {cut.left} and {cut.right} is outside the sequences"
       :breaks_link(link) => "the cut would break the link from {link.left} to {link.right}"
+      :bad_change(number, fault) => "change {number} {fault.wording}"
+      :changes_clash(first, second, clash) => "changes {first} and {second} clash: {clash.wording}"
     }
   }
 }

@@ -39,6 +39,16 @@ pub fn Partners.union(rows: [Partners]) -> Partners {
   Partners { positions }
 }
 
+// Holds every position in the spans. One that's in many of them is still only visited once.
+pub fn Partners.in_spans(take spans: List<Span>) -> Partners {
+  var positions = List<Int>()
+  for run in places.fewest(spans) {
+    for position in run.start..run.end { positions.push(position) }
+  }
+
+  Partners { positions }
+}
+
 pub spec fn Partners.holds(self, position: Int) -> Bool { @positions.has(position) }
 
 pub fn Partners.has(self, position: Int) -> Bool {

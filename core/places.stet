@@ -81,6 +81,22 @@ pub spec fn are_separate(spans: [Span]) -> Bool {
   }
 }
 
+// Returns the items of all the spans, as the fewest possible ranges, in order.
+pub fn fewest(take spans: List<Span>) -> List<Span> {
+  spans.sort_by(span => span.start)
+  var runs = List<Span>()
+  for span in spans {
+    if span.is_empty() { continue }
+    if edit runs.last() is some(run) and span.start <= run.end {
+      run.end = max(run.end, span.end)
+    } else {
+      runs.push(span)
+    }
+  }
+
+  runs
+}
+
 // A range on each side. A side that's left out has nothing selected.
 pub data Selection { left: Span = Span(0, 0), right: Span = Span(0, 0) }
 

@@ -86,6 +86,23 @@ pub spec fn joins_after_splice(
   }
 }
 
+// Returns one side's rows after a revision. Each new item stands for the old ones in its origin,
+// and each old item of the other side has become those in its `far_heirs`.
+pub fn inherit(rows: [Partners], origins: [Span], far_heirs: [Span]) -> List<Partners> {
+  var revised = List<Partners>()
+  for near, origin in origins {
+    // The items of one replacement share a row. Working it out for each would be quadratic.
+    if near > 0 and origin == origins[near - 1] {
+      revised.push(copy revised[near - 1])
+    } else {
+      partners = Partners.union(rows[origin.start..origin.end])
+      revised.push(Partners.in_spans(partners.positions.map(far => far_heirs[far])))
+    }
+  }
+
+  revised
+}
+
 // Whether some item in `span` is linked to the one at `far`.
 pub spec fn reaches(rows: [Partners], span: Span, far: Int) -> Bool {
   any near in span.start..span.end { joins(rows, near, far) }
