@@ -6,21 +6,30 @@ part of linked
 pub type Change<T: Owned> =
   // With an empty range this is an insertion, and with no items it's a deletion.
   | replace(Side, Span, List<T>)
+  // The range's items go to a place, which counts the items before it.
+  | move(Side, Span, Int)
 
 // What's wrong with one change, whatever the others are.
-pub table Fault | wording: Str {
-  no_such_range | "has a range that doesn't exist"
+pub table Fault     | wording: Str {
+  no_such_range     | "has a range that doesn't exist"
+  no_such_place     | "has a place that doesn't exist"
+  moves_nothing     | "moves nothing"
+  moves_into_itself | "has its place inside its own range"
 }
 
 // Why two changes to one side can't both be made.
-pub table Clash       | wording: Str {
-  both_replace        | "they replace the same item"
-  inserts_in_replaced | "one inserts inside a range that the other replaces"
+pub table Clash         | wording: Str {
+  both_replace          | "they replace the same item"
+  both_move             | "they move the same item"
+  replaces_across_moved | "one replaces items both inside and outside a range that the other moves"
+  inserts_in_replaced   | "one inserts inside a range that the other replaces"
+  moves_into_replaced   | "one moves items into a range that the other replaces"
+  moves_into_moved      | "one moves items into a range that the other moves"
 }
 
 fn Change.side(self) -> Side {
   match self {
-    :replace(side, _, _) => side
+    :replace(side, _, _) | :move(side, _, _) => side
   }
 }
 
@@ -29,20 +38,30 @@ fn Change.replaced(self, side: Side) -> Span {
   if self is :replace(own_side, span, _) and own_side == side { span } else { Span(0, 0) }
 }
 
+// Returns the items that this moves on one side, which may be none.
+fn Change.moved(self, side: Side) -> Span {
+  if self is :move(own_side, span, _) and own_side == side { span } else { Span(0, 0) }
+}
+
 fn Change.into_items(take self) -> List<T> {
   match take self {
     :replace(_, _, items) => items
+    :move(_, _, _) => []
   }
 }
 
 fn Change.fault(self, size: Size) -> Fault? {
   match self {
-    :replace(_, span, _) => if span.fits(size) { none } else { :no_such_range }
+    :replace(_, span, _) | :move(_, span, _) if not span.fits(size) => :no_such_range
+    :move(_, _, place) if not (0 <= place <= size) => :no_such_place
+    :move(_, span, _) if span.is_empty() => :moves_nothing
+    :move(_, span, place) if span.start < place < span.end => :moves_into_itself
+    else => none
   }
 }
 
-// Which change replaces each item of one side.
-type Marks { replacers: Owners }
+// Which change replaces each item of one side, and which moves it.
+type Marks { replacers: Owners, movers: Owners }
 
 // Fails if two changes to this side clash. None of them may have a fault of its own.
 fn Marks.new<T: Owned>(changes: [Change<T>], side: Side, size: Size) -> Marks fails Problem {
@@ -50,7 +69,11 @@ fn Marks.new<T: Owned>(changes: [Change<T>], side: Side, size: Size) -> Marks fa
     fail clash_of(overlap.first, overlap.second, :both_replace)
   }
 
-  marks = Marks { replacers }
+  movers = Owners(changes.map(change => change.moved(side)), size) catch overlap {
+    fail clash_of(overlap.first, overlap.second, :both_move)
+  }
+
+  marks = Marks { replacers, movers }
   for number, change in changes {
     if change.side() == side and marks.clash_with(change) is some((other, clash)) {
       fail clash_of(number, other, clash)
@@ -65,7 +88,11 @@ fn Marks.clash_with<T: Owned>(self, change: Change<T>) -> (Int, Clash)? {
   match change {
     :replace(_, span, _) if span.is_empty() =>
       (try @replacers.around(span.start), :inserts_in_replaced)
-    :replace(_, _, _) => none
+    :replace(_, span, _) => (try @movers.with_edge_in(span), :replaces_across_moved)
+    :move(_, _, place) => {
+      if @replacers.around(place) is some(other) { return (other, :moves_into_replaced) }
+      (try @movers.around(place), :moves_into_moved)
+    }
   }
 }
 

@@ -3,7 +3,7 @@
 part of linked
 
 pub data Revision<T: Owned> {
-  removed: List<List<T>>,  // The old items that each change took out, in the order of the list.
+  removed: List<List<T>>,  // The old items that each change took out, in list order.
 }
 
 // Makes all of the changes, or none of them if one is wrong or two clash.
@@ -43,19 +43,25 @@ fn plan<T: Owned>(changes: [Change<T>], side: Side, size: Size) -> List<Piece> f
     }
   }
 
-  pieces.sorted_by(piece => rank(piece, changes))
+  pieces.sorted_by(piece => rank(piece, changes, marks.movers))
 }
 
-// Pieces go in order of place. At one place, insertions go in list order, and then comes the piece
-// whose old items start there.
-fn rank<T: Owned>(piece: Piece, changes: [Change<T>]) -> (Int, Int) {
-  turn = if piece.origin.is_empty() and piece.change is some(number) {
-    number
+// Pieces go in order of place, and then of turn. Insertions and moves take their turns at a place
+// in list order, and last comes the piece whose old items start there. Pieces that travel share
+// their move's place and turn, so their own come next.
+fn rank<T: Owned>(piece: Piece, changes: [Change<T>], movers: Owners) -> (Int, Int, Int, Int) {
+  start = piece.origin.start
+  (turn, carrier) = if piece.origin.is_empty() and piece.change is some(number) {
+    (number, movers.around(start))
   } else {
-    changes.size
+    (changes.size, movers.of(start))
   }
 
-  (piece.origin.start, turn)
+  if carrier is some(number) and changes[number] is :move(_, _, place) {
+    (place, number, start, turn)
+  } else {
+    (start, turn, 0, 0)
+  }
 }
 
 fn rebuild<T: Owned>(edit items: List<T>, pieces: [Piece], edit bundles: [List<T>]) -> Lineage {

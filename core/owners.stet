@@ -28,3 +28,12 @@ pub fn Owners.of(self, at: Int) -> Int? { try @numbers.get(at) }
 pub fn Owners.around(self, place: Size) -> Int? {
   if @of(place - 1) == @of(place) { @of(place) } else { none }
 }
+
+// Returns a span that has some of these items, but not all of them.
+pub fn Owners.with_edge_in(self, items: Span) -> Int? {
+  for at in items.start..items.end {
+    if @of(at) != @of(items.start) { return @of(items.start) else @of(at) }
+  }
+
+  none
+}

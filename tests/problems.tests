@@ -11,6 +11,9 @@ test message {
   :no_such_cut(Cut(1, 9))             => "the cut at 1 and 9 is outside the sequences"
   :breaks_link(Link(2, 4))            => "the cut would break the link from 2 to 4"
   :bad_change(3, :no_such_range)      => "change 3 has a range that doesn't exist"
+  :bad_change(0, :no_such_place)      => "change 0 has a place that doesn't exist"
+  :bad_change(0, :moves_nothing)      => "change 0 moves nothing"
+  :bad_change(0, :moves_into_itself)  => "change 0 has its place inside its own range"
   :changes_clash(1, 2, :both_replace) => "changes 1 and 2 clash: they replace the same item"
 }
 

@@ -1,8 +1,12 @@
-import linked { Change, Link, Linked, Problem, Side, Span }
+import linked { Change, Cut, Link, Linked, Problem, Side, Span }
 import ./samples { links, sentence, words }
 
 fn put(side: Side, start: Int, end: Int, text: Str) -> Change<Text> {
   :replace(side, Span(start, end), words(text))
+}
+
+fn move(side: Side, start: Int, end: Int, place: Int) -> Change<Text> {
+  :move(side, Span(start, end), place)
 }
 
 // This compares the links as each side has them.
@@ -10,6 +14,7 @@ fn pair_of(left: Str, right: Str, ends: Str) -> Linked<Text> {
   Linked.new(words(left), words(right), links(ends))
 }
 
+const english = "I have read the book"
 const german = "Ich habe das Buch gelesen"
 
 fn phone_book() -> List<Change<Text>> {
@@ -45,12 +50,58 @@ test "insertions at one place come in list order, between the replacements that 
   expect pair == pair_of("I A B C D the book", german, "0-0 1-1 4-4 5-2 6-3")
 }
 
+test "moved items keep their links" {
+  var pair = sentence()
+  expect not pair.can_cut(Cut(3, 3))
+  revision = pair.revise([move(:right, 4, 5, 2)])
+  expect pair == pair_of(english, "Ich habe gelesen das Buch", "0-0 1-1 2-2 3-3 4-4")
+  expect pair.cuts().any(gap => gap.has(Cut(3, 3))) and revision.removed == [[]]
+}
+
+test "changes inside a moved range travel with it, and an insertion at its edge stays" {
+  changes = [
+    move(:left, 3, 5, 0),
+    put(:left, 4, 5, "novel"),
+    put(:left, 4, 4, "old"),
+    put(:left, 0, 0, "which"),
+    put(:left, 5, 5, "twice"),
+  ]
+  var pair = sentence(), backwards = sentence()
+  pair.revise(copy changes)
+  expect pair == pair_of("the old novel which I have read twice", german, "0-2 2-3 4-0 5-1 6-4")
+  backwards.revise(changes.reversed())
+  expect backwards
+    == pair_of("which the old novel I have read twice", german, "1-2 3-3 4-0 5-1 6-4")
+}
+
+test "two ranges change places around a deletion" {
+  var pair = sentence()
+  pair.revise([move(:left, 0, 2, 5), move(:left, 3, 5, 0), put(:left, 2, 3, "")])
+  expect pair == pair_of("the book I have", german, "0-2 1-3 2-0 3-1")
+}
+
+test "no changes, or a move to its own edge, leaves the pair as it was" {
+  changes: List<Change<Text>> = each([], [move(:left, 1, 3, 1)], [move(:left, 1, 3, 3)])
+  var pair = sentence()
+  pair.revise(changes)
+  expect pair == sentence()
+}
+
+test "a move to its own edge still arrives in list order" {
+  var pair = sentence()
+  pair.revise([put(:left, 3, 3, "x"), move(:left, 1, 3, 3)])
+  expect pair == pair_of("I x have read the book", german, "0-0 2-1 3-4 4-2 5-3")
+}
+
 unique type Token { id: Int }
 
 test "items that can't be copied can be revised" {
   var pair = Linked.new([Token { id: 0 }, Token { id: 1 }], [Token { id: 2 }], [Link(1, 0)])
-  revision = pair.revise([:replace(:left, Span(1, 2), [Token { id: 3 }, Token { id: 4 }])])
-  expect pair.items(:left).map(token => token.id) == [0, 3, 4] and pair.links() == links("1-0 2-0")
+  revision = pair.revise([
+    :replace(:left, Span(1, 2), [Token { id: 3 }, Token { id: 4 }]),
+    :move(:left, Span(0, 1), 2),
+  ])
+  expect pair.items(:left).map(token => token.id) == [3, 4, 0] and pair.links() == links("0-0 1-0")
   expect revision.removed[0].map(token => token.id) == [1]
 }
 
@@ -78,4 +129,24 @@ test "replacements that clash refuse the whole revision" {
     == :changes_clash(0, 1, :inserts_in_replaced)
   expect refusal([put(:left, 0, 1, "We"), put(:right, 2, 2, "x"), put(:right, 1, 3, "")])
     == :changes_clash(1, 2, :inserts_in_replaced)
+}
+
+test "a move that clashes refuses the whole revision" {
+  expect refusal([move(:left, 0, 2, 5), put(:left, 1, 3, "x")])
+    == :changes_clash(0, 1, :replaces_across_moved)
+  expect refusal([put(:left, 0, 3, "x"), move(:left, 1, 2, 5)])
+    == :changes_clash(0, 1, :replaces_across_moved)
+  expect refusal([move(:left, 0, 1, 3), put(:left, 2, 4, "")])
+    == :changes_clash(0, 1, :moves_into_replaced)
+  expect refusal([move(:left, 2, 4, 5), move(:left, 0, 1, 3)])
+    == :changes_clash(0, 1, :moves_into_moved)
+  expect refusal([move(:left, 0, 2, 5), move(:left, 1, 3, 4)]) == :changes_clash(0, 1, :both_move)
+}
+
+test "a move that's wrong by itself refuses the whole revision" {
+  expect refusal([move(:left, 1, 4, 2)]) == :bad_change(0, :moves_into_itself)
+  expect refusal([move(:left, 0, 1, each(6, -1, Int.min_value(), Int.max_value()))])
+    == :bad_change(0, :no_such_place)
+  expect refusal([move(:left, 2, 2, 0)]) == :bad_change(0, :moves_nothing)
+  expect refusal([put(:left, 0, 1, "We"), move(:right, 4, 6, 0)]) == :bad_change(1, :no_such_range)
 }
