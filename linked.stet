@@ -3,7 +3,7 @@
 
 pub module
 
-part edits, changes, revisions, projection, growth, cuts
+part edits, changes, revisions, record, projection, growth, cuts
 
 must not panic
 
@@ -16,6 +16,7 @@ import ./core/partners { Partners, is_ascending }
 import ./core/places { are_ascending, are_in_order, are_separate }
 import ./core/room { free_spare }
 import ./core/rows { are_mirrored, joins }
+import ./core/trail { Trail }
 
 pub type Side = places.Side
 pub type Link = places.Link

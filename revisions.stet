@@ -4,6 +4,7 @@ part of linked
 
 pub data Revision<T: Owned> {
   removed: List<List<T>>,  // The old items that each change took out, in list order.
+  record: Record,
 }
 
 // Makes all of the changes, or none of them if one is wrong or two clash.
@@ -24,7 +25,10 @@ pub fn Linked.revise(edit self, take changes: List<Change<T>>) -> ignorable Revi
   right = rebuild(edit @right.items, right_pieces, edit bundles)
   @left.rows = rows.inherit(@left.rows, left.origins, right.heirs)
   @right.rows = rows.inherit(@right.rows, right.origins, left.heirs)
-  Revision { removed: bundles }
+  Revision {
+    removed: bundles,
+    record: Record { left: Trail(left.heirs), right: Trail(right.heirs) },
+  }
 }
 
 // Returns the pieces of one side in their new order, or fails if two changes to it clash.

@@ -35,6 +35,8 @@ test "replacements on both sides all refer to the old positions" {
     "0-0 0-1 2-5 3-2 4-3 4-4 5-3 5-4",
   )
   expect revision.removed == [words("book"), [], words("I have"), words("Buch")]
+  expect revision.record.locate(:left, Span(1, 3)) == [Span(0, 1), Span(2, 3)]
+  expect revision.record.locate(:left, Span(4, 5)) == [Span(4, 6)]
   backwards.revise(phone_book().reversed())
   expect backwards == pair
 }
@@ -56,6 +58,8 @@ test "moved items keep their links" {
   revision = pair.revise([move(:right, 4, 5, 2)])
   expect pair == pair_of(english, "Ich habe gelesen das Buch", "0-0 1-1 2-2 3-3 4-4")
   expect pair.cuts().any(gap => gap.has(Cut(3, 3))) and revision.removed == [[]]
+  expect revision.record.locate(:right, Span(3, 5)) == [Span(2, 3), Span(4, 5)]
+  expect revision.record.locate(:left, Span(1, 3)) == [Span(1, 3)]
 }
 
 test "changes inside a moved range travel with it, and an insertion at its edge stays" {
@@ -67,8 +71,9 @@ test "changes inside a moved range travel with it, and an insertion at its edge 
     put(:left, 5, 5, "twice"),
   ]
   var pair = sentence(), backwards = sentence()
-  pair.revise(copy changes)
+  record = pair.revise(copy changes).record
   expect pair == pair_of("the old novel which I have read twice", german, "0-2 2-3 4-0 5-1 6-4")
+  expect record.locate(:left, Span(3, 5)) == [Span(0, 1), Span(2, 3)]
   backwards.revise(changes.reversed())
   expect backwards
     == pair_of("which the old novel I have read twice", german, "1-2 3-3 4-0 5-1 6-4")
@@ -76,21 +81,38 @@ test "changes inside a moved range travel with it, and an insertion at its edge 
 
 test "two ranges change places around a deletion" {
   var pair = sentence()
-  pair.revise([move(:left, 0, 2, 5), move(:left, 3, 5, 0), put(:left, 2, 3, "")])
+  record = pair.revise([move(:left, 0, 2, 5), move(:left, 3, 5, 0), put(:left, 2, 3, "")]).record
   expect pair == pair_of("the book I have", german, "0-2 1-3 2-0 3-1")
+  expect record.locate(:left, Span(2, 3)) == [] and record.locate(:left, Span(0, 5)) == [Span(0, 4)]
+  expect record.locate(:left, Span(4, 6)) fails :no_such_range(:left, Span { start: 4, end: 6 })
 }
 
 test "no changes, or a move to its own edge, leaves the pair as it was" {
   changes: List<Change<Text>> = each([], [move(:left, 1, 3, 1)], [move(:left, 1, 3, 3)])
   var pair = sentence()
-  pair.revise(changes)
+  record = pair.revise(changes).record
   expect pair == sentence()
+  expect record.locate(:left, Span(0, 5)) == [Span(0, 5)] and record.locate(:left, Span(2, 2)) == []
 }
 
 test "a move to its own edge still arrives in list order" {
   var pair = sentence()
   pair.revise([put(:left, 3, 3, "x"), move(:left, 1, 3, 3)])
   expect pair == pair_of("I x have read the book", german, "0-0 2-1 3-4 4-2 5-3")
+}
+
+test "the record answers for the old pair, whatever is done to the new one" {
+  var pair = sentence()
+  record = pair.revise(phone_book()).record
+  pair.delete(:left, Span(0, 3))
+  pair.revise([move(:right, 0, 2, 6)])
+  expect record.locate(:left, Span(4, 5)) == [Span(4, 6)]
+  expect record.locate(:right, Span(0, 4)) == [Span(0, 5)]
+
+  // The revision left six items a side, but there were five before it.
+  span =
+    each(Span(5, 6), Span(6, 6), Span(-1, 2), Span(3, 2), Span(Int.min_value(), Int.max_value()))
+  expect record.locate(each(Side.all), span) fails :no_such_range(_, _)
 }
 
 unique type Token { id: Int }
