@@ -1,7 +1,7 @@
 // Runs the calls on a million items a side, in the shapes that would make a slow method quadratic,
 // and fails if one gives a wrong answer or takes too long.
 
-import linked { Cut, Link, Linked, Problem, Selection, Side, Span }
+import linked { Change, Cut, Link, Linked, Problem, Selection, Side, Span }
 import tasks
 
 const size = 1_000_000
@@ -151,9 +151,85 @@ fn check_unlinked() {
   check("find the cuts with no links", () => pair.cuts().size == 1 and pair.can_cut(Cut(0, size)))
 }
 
+fn word_for_word(count: Size) -> Linked<Int> {
+  items = List.filled_by(count, at => at)
+  Linked.new(items, items, List.filled_by(count, at => Link(at, at)))
+}
+
+fn check_revisions() {
+  original = word_for_word(size)
+  record = timed("split every fifth item and swap two halves", () => {
+    var pair = copy original
+    var changes: List<Change<Int>> = [:move(:right, Span(0, 500_000), 1_000_000)]
+    for at in 0..size by 5 { changes.push(:replace(:left, Span(at, at + 1), [-1, -2])) }
+    revision = pair.revise(changes)
+    is_right = pair.size(:left) == 1_200_000
+      and pair.links().size == 1_200_000
+      and [0, 1].all(at => pair.partners(:left, at) == [500_000])
+      and [1_199_994, 1_199_995].all(at => pair.partners(:left, at) == [499_995])
+      and revision.record.locate(:left, Span(999_995, 999_996)) == [Span(1_199_994, 1_199_996)]
+    if not is_right {
+      panic("wrong answer: split every fifth item and swap two halves")
+    }
+
+    revision.record
+  })
+
+  check("ask the record about each item", () => {
+    for at in 0..size {
+      went = Span(at + (at + 4) / 5, at + 1 + (at + 5) / 5)
+      if record.locate(:left, Span(at, at + 1)) != [went] { return false }
+    }
+
+    true
+  })
+
+  for count in [200_000, size] {
+    check("move each of {count} items to the start, last first", () => {
+      var pair = word_for_word(count)
+      pair.revise(List.filled_by(count, i => :move(:left, Span(count - 1 - i, count - i), 0)))
+      pair.items(:left) == pair.items(:right).reversed()
+        and pair.links() == List.filled_by(count, at => Link(at, count - 1 - at))
+    })
+  }
+
+  check("replace each item of a moved range, in a scattered order", () => {
+    var pair = copy original
+    var changes: List<Change<Int>> = [:move(:left, Span(0, size), size)]
+    for i in 0..size {
+      at = i * 618_033 % size
+      changes.push(:replace(:left, Span(at, at + 1), [at]))
+    }
+
+    pair.revise(changes)
+    pair == original
+  })
+}
+
+// There are few links before and after, but a million times a million if the sides take turns.
+fn check_revised_star() {
+  original = Linked.new([0], numbers(), List.filled_by(size, at => Link(0, at)))
+  split_hub: Change<Int> = :replace(:left, Span(0, 1), numbers())
+  check("split a star's hub and merge the rest", () => {
+    var pair = copy original
+    record = pair.revise([split_hub, :replace(:right, Span(0, size), [0])]).record
+    pair.links() == List.filled_by(size, at => Link(at, 0))
+      and numbers().all(_ => record.locate(:left, Span(0, 1)) == [Span(0, size)])
+  })
+
+  check("split a star's hub and delete the rest one by one", () => {
+    var pair = copy original, changes = [split_hub].list()
+    for at in 0..size { changes.push(:replace(:right, Span(at, at + 1), [])) }
+    pair.revise(changes)
+    pair == Linked.new(numbers(), [], [])
+  })
+}
+
 fn main() {
   check_swaps()
   check_chain()
   check_star()
   check_unlinked()
+  check_revisions()
+  check_revised_star()
 }

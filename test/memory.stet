@@ -46,7 +46,7 @@ const short = 10
 type Shape = word_for_word | hub_on_left | hub_on_right
 
 // Each call that can take many items out of a pair.
-type Call = split_off | delete | merge | replace
+type Call = split_off | delete | merge | replace | revise
 
 // Which few items of a long sequence are left.
 type Kept = first | last
@@ -67,6 +67,7 @@ fn excerpt(take pair: Linked<Int>, call: Call, kept: Kept) -> Linked<Int> {
       :delete => pair.delete(side, dropped)
       :merge => pair.merge(side, dropped, 0)
       :replace => pair.replace(side, dropped, [0, 1])
+      :revise => pair.revise([:replace(side, dropped, [0, 1])])
       :split_off => {
         at = if kept == :first { short } else { long - short }
         tail = pair.split_off(Cut(at, at))
@@ -88,8 +89,25 @@ fn excerpts_fit(shape: Shape, call: Call, kept: Kept) -> Bool {
   })
 }
 
+// Callers keep records too. If each had an entry for every old item, they'd take 64 MB.
+fn records_fit() -> Bool {
+  original = word_for_word(long)
+  fits("keep the records of revisions", 4, () => {
+    records = List.filled_by(200, _ => {
+      var pair = copy original
+      pair.revise([
+        :replace(:left, Span(short, long), [0]),
+        :move(:right, Span(0, short), long),
+      ]).record
+    })
+
+    records.all(record => record.locate(:left, Span(0, long)) == [Span(0, short + 1)])
+  })
+}
+
 fn main() -> u8 {
   var passed = sentences_fit()
+  if not records_fit() { passed = false }
   for shape in Shape.all {
     for call in Call.all {
       if call == :split_off and shape != :word_for_word { continue }  // A hub can't be cut.
