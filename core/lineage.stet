@@ -1,17 +1,50 @@
 // Which new items stand for which old ones, on one side of a revision.
 
-import ./layout { Piece }
+import ./layout { Piece, are_apart, are_end_to_end }
 import ./places { Span }
 
 pub type Lineage {
   pub readonly heirs: List<Span>,    // For each old item, the new ones that stand for it.
   pub readonly origins: List<Span>,  // For each new item, the old ones that it stands for.
 }
+  claim agree(@heirs, @origins)
+
+// Whether the two lists say the same.
+spec fn agree(heirs: [Span], origins: [Span]) -> Bool {
+  (every span in heirs { span.fits(origins.size) })
+    and (every span in origins { span.fits(heirs.size) })
+    and every was in 0..heirs.size {
+      every now in 0..origins.size { heirs[was].has(now) == origins[now].has(was) }
+    }
+}
 
 // The pieces were made from `size` old items, and each is now at its target.
 pub fn Lineage.new(pieces: [Piece], targets: [Span], size: Size) -> Lineage {
+  spec new_size = targets.last()?.end else 0
+  proved require are_apart(pieces, size),
+    targets.size == pieces.size,
+    are_end_to_end(targets, new_size),
+    new_size <= Size.largest()
+  claim result.heirs.size == size, result.origins.size == new_size
+  claim every k, piece in pieces {
+    every was in piece.origin.start..piece.origin.end { result.heirs[was] == targets[k] }
+  }
+
   var heirs = List.filled(size, Span(0, 0)), origins = List<Span>()
   for at, piece in pieces {
+    invariant heirs.size == size, origins.size == if at == 0 { 0 } else { targets[at - 1].end }
+    invariant every k in 0..at {
+      every was in pieces[k].origin.start..pieces[k].origin.end { heirs[was] == targets[k] }
+    }
+
+    invariant every k in 0..at {
+      every now in targets[k].start..targets[k].end { origins[now] == pieces[k].origin }
+    }
+
+    invariant every was, span in heirs {
+      span == Span(0, 0) or any k in 0..at { pieces[k].origin.has(was) }
+    }
+
     heirs[piece.origin.start..piece.origin.end].fill(targets[at])
     origins.grow_to(targets[at].end, piece.origin)
   }

@@ -1,6 +1,6 @@
 // The positions on the other side that one item is linked to.
 
-import ./places { Span, are_separate }
+import ./places { Span, any_has, are_separate }
 import ./room { free_spare }
 
 pub type Partners { pub readonly positions: List<Int> = [] }
@@ -41,9 +41,27 @@ pub fn Partners.union(rows: [Partners]) -> Partners {
 
 // Holds every position in the spans. One that's in many of them is still only visited once.
 pub fn Partners.in_spans(take spans: List<Span>) -> Partners {
+  claim every position: Int { result.holds(position) == any_has(old spans, position) }
+
   var positions = List<Int>()
-  for run in places.fewest(spans) {
-    for position in run.start..run.end { positions.push(position) }
+  runs = places.fewest(spans)
+  for done, run in runs {
+    invariant is_ascending(positions)
+    invariant every other in positions { done > 0 and other < runs[done - 1].end }
+    invariant every other: Int {
+      positions.has(other) == any i in 0..done { runs[i].has(other) }
+    }
+
+    for position in run.start..run.end {
+      invariant is_ascending(positions)
+      invariant every other in positions { other < position }
+      invariant every other: Int {
+        positions.has(other)
+          == (run.start <= other < position or any i in 0..done { runs[i].has(other) })
+      }
+
+      positions.push(position)
+    }
   }
 
   Partners { positions }

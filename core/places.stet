@@ -67,6 +67,14 @@ pub fn Span.contains(self, inner: Span) -> Bool {
   inner.is_empty() or (@start <= inner.start and inner.end <= @end)
 }
 
+// Whether the two spans share an item.
+pub spec fn Span.meets(self, other: Span) -> Bool {
+  max(@start, other.start) < min(@end, other.end)
+}
+
+// Whether a place is strictly inside this span.
+pub spec fn Span.surrounds(self, place: Int) -> Bool { @start < place < @end }
+
 // Returns the smallest span that contains both.
 pub fn Span.widened(self, other: Span) -> Span {
   if other.is_empty() { return self }
@@ -81,11 +89,27 @@ pub spec fn are_separate(spans: [Span]) -> Bool {
   }
 }
 
+pub spec fn any_has(spans: [Span], at: Int) -> Bool {
+  any span in spans { span.has(at) }
+}
+
 // Returns the items of all the spans, as the fewest possible ranges, in order.
 pub fn fewest(take spans: List<Span>) -> List<Span> {
+  claim are_separate(result)
+  claim every at: Int { any_has(result, at) == any_has(old spans, at) }
+
   spans.sort_by(span => span.start)
   var runs = List<Span>()
-  for span in spans {
+  for done, span in spans {
+    invariant are_separate(runs)
+    invariant every run in runs {
+      every later in done..spans.size { run.start <= spans[later].start }
+    }
+
+    invariant every at: Int {
+      any_has(runs, at) == any i in 0..done { spans[i].has(at) }
+    }
+
     if span.is_empty() { continue }
     if edit runs.last() is some(run) and span.start <= run.end {
       run.end = max(run.end, span.end)

@@ -89,8 +89,24 @@ pub spec fn joins_after_splice(
 // Returns one side's rows after a revision. Each new item stands for the old ones in its origin,
 // and each old item of the other side has become those in its `far_heirs`.
 pub fn inherit(rows: [Partners], origins: [Span], far_heirs: [Span]) -> List<Partners> {
+  proved require every origin in origins { origin.fits(rows.size) }
+  proved require every row in rows { row.is_within(far_heirs.size) }
+  claim result.size == origins.size
+  claim every near, row in result {
+    every far: Int {
+      row.holds(far) == inherits(rows, origins[near], far_heirs, far)
+    }
+  }
+
   var revised = List<Partners>()
   for near, origin in origins {
+    invariant revised.size == near
+    invariant every done, row in revised {
+      every far: Int {
+        row.holds(far) == inherits(rows, origins[done], far_heirs, far)
+      }
+    }
+
     // The items of one replacement share a row. Working it out for each would be quadratic.
     if near > 0 and origin == origins[near - 1] {
       revised.push(copy revised[near - 1])
@@ -101,6 +117,11 @@ pub fn inherit(rows: [Partners], origins: [Span], far_heirs: [Span]) -> List<Par
   }
 
   revised
+}
+
+// Whether an old item in `origin` was linked to one that the new item at `far` stands for.
+pub spec fn inherits(rows: [Partners], origin: Span, far_heirs: [Span], far: Int) -> Bool {
+  any was, heirs in far_heirs { heirs.has(far) and reaches(rows, origin, was) }
 }
 
 // Whether some item in `span` is linked to the one at `far`.
