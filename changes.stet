@@ -28,6 +28,8 @@ pub table Clash         | wording: Str {
 }
 
 fn Change.side(self) -> Side {
+  claim (self is :replace(side, _, _) | :move(side, _, _)) and side == result
+
   match self {
     :replace(side, _, _) | :move(side, _, _) => side
   }
@@ -51,6 +53,12 @@ fn Change.into_items(take self) -> List<T> {
 }
 
 fn Change.fault(self, size: Size) -> Fault? {
+  claim if result is some(fault) {
+    @has_fault(fault, size)
+  } else {
+    every fault: Fault { not @has_fault(fault, size) }
+  }
+
   match self {
     :replace(_, span, _) | :move(_, span, _) if not span.fits(size) => :no_such_range
     :move(_, _, place) if not (0 <= place <= size) => :no_such_place
@@ -63,8 +71,20 @@ fn Change.fault(self, size: Size) -> Fault? {
 // Which change replaces each item of one side, and which moves it.
 type Marks { replacers: Owners, movers: Owners }
 
-// Fails if two changes to this side clash. None of them may have a fault of its own.
+spec fn Marks.are_of<T: Owned>(self, changes: [Change<T>], side: Side) -> Bool {
+  @replacers.are_of(changes.map(change => change.replaced(side)))
+    and @movers.are_of(changes.map(change => change.moved(side)))
+}
+
+// Fails if two changes to this side clash.
 fn Marks.new<T: Owned>(changes: [Change<T>], side: Side, size: Size) -> Marks fails Problem {
+  proved require are_sound(changes, side, size)
+  claim if succeeds {
+    are_compatible(changes, side) and result.are_of(changes, side)
+  }
+
+  claim if fails problem { names_clash(problem, changes) }
+
   replacers = Owners(changes.map(change => change.replaced(side)), size) catch overlap {
     fail clash_of(overlap.first, overlap.second, :both_replace)
   }
@@ -74,10 +94,28 @@ fn Marks.new<T: Owned>(changes: [Change<T>], side: Side, size: Size) -> Marks fa
   }
 
   marks = Marks { replacers, movers }
+  prove marks.are_of(changes, side)
   for number, change in changes {
+    invariant every i in 0..number {
+      if changes[i].side() == side { marks.clash_with(changes[i]) is none }
+    }
+
+    proof if change.side() == side { clashes_are_found(marks, changes, number, size) }
     if change.side() == side and marks.clash_with(change) is some((other, clash)) {
       fail clash_of(number, other, clash)
     }
+  }
+
+  prove every i, one in changes {
+    if one.side() == side {
+      every j, other in changes {
+        if i != j {
+          every clash: Clash { not one.runs_into(other, clash) }
+        }
+      }
+    }
+  } by {
+    clashes_are_found(marks, changes, i, size)
   }
 
   marks

@@ -3,13 +3,14 @@
 
 pub module
 
-part edits, changes, revisions, record, projection, growth, cuts
+part edits, changes, revisions, revision_rules, record, projection, growth, cuts
+part proofs/revisions
 
 must not panic
 
 import ./core/closure
 import ./core/gaps
-import ./core/layout { Piece }
+import ./core/layout { Piece, are_apart, are_end_to_end, contents, holds }
 import ./core/lineage { Lineage }
 import ./core/owners { Owners }
 import ./core/partners { Partners, is_ascending }

@@ -10,6 +10,30 @@ pub data Revision<T: Owned> {
 // Makes all of the changes, or none of them if one is wrong or two clash.
 pub fn Linked.revise(edit self, take changes: List<Change<T>>) -> ignorable Revision<T>
     fails Problem {
+  spec before = old self
+  spec given = old changes
+  claim succeeds == before.can_revise(given)
+  claim if fails problem { before.is_reason_not_to_revise(problem, given) }
+  claim if fails { identical(self, before) }
+  claim if succeeds {
+    every side: Side {
+      result.record.old_size(side) == before.size(side)
+        and @has_items_revised(before, side, given, result.record)
+    }
+  }
+
+  claim if succeeds {
+    result.removed.size == given.size and every number, change in given {
+      if change is :replace(side, span, _) {
+        holds(before.items(side), span, result.removed[number])
+      } else {
+        result.removed[number].size == 0
+      }
+    }
+  }
+
+  claim if succeeds { @has_links_revised(before, result.record) }
+
   for number, change in changes {
     if change.fault(@size(change.side())) is some(fault) { fail :bad_change(number, fault) }
   }
@@ -19,34 +43,65 @@ pub fn Linked.revise(edit self, take changes: List<Change<T>>) -> ignorable Revi
 
   // Each change's bundle starts as its new items, and ends as the old ones that it took out.
   var bundles = List<List<T>>()
-  for change in take changes { bundles.push(change.into_items()) }
+  for done, change in take changes {
+    invariant bundles.size == done,
+      every number, bundle in bundles { identical(bundle, given[number].items()) }
 
-  left = rebuild(edit @left.items, left_pieces, edit bundles)
-  right = rebuild(edit @right.items, right_pieces, edit bundles)
-  @left.rows = rows.inherit(@left.rows, left.origins, right.heirs)
-  @right.rows = rows.inherit(@right.rows, right.origins, left.heirs)
-  Revision {
-    removed: bundles,
-    record: Record { left: Trail(left.heirs), right: Trail(right.heirs) },
+    bundles.push(change.into_items())
   }
+
+  left = rebuild(edit @left.items, left_pieces, edit bundles, proof_only(given))
+  right = rebuild(edit @right.items, right_pieces, edit bundles, proof_only(given))
+  prove every number, change in given {
+    if change is :replace(side, origin, _) {
+      (if side == :left { left_pieces } else { right_pieces }).has(Piece { origin, change: number })
+    }
+  }
+
+  relink(edit @left.rows, edit @right.rows, left, right)
+  record = Record { left: Trail(left.heirs), right: Trail(right.heirs) }
+  proof heirs_are_linked(before, self, record)
+  Revision { removed: bundles, record }
 }
 
 // Returns the pieces of one side in their new order, or fails if two changes to it clash.
 fn plan<T: Owned>(changes: [Change<T>], side: Side, size: Size) -> List<Piece> fails Problem {
+  proved require are_sound(changes, side, size)
+  claim succeeds == are_compatible(changes, side)
+  claim if fails problem { names_clash(problem, changes) }
+  claim if succeeds {
+    are_pieces(result, changes, side, size) and are_apart(result, size)
+  }
+
   marks = Marks(changes, side, size)
   var pieces = List<Piece>()
   for at in 0..size {
+    invariant are_apart(pieces, size)
+    invariant every piece: Piece {
+      pieces.has(piece)
+        == (is_piece(piece, changes, side, size)
+          and piece.change is none
+          and piece.origin.start < at)
+    }
+
     if marks.replacers.of(at) is none {
       pieces.push(Piece { origin: Span(at, at + 1), change: none })
     }
   }
 
   for number, change in changes {
+    invariant are_apart(pieces, size)
+    invariant every piece: Piece {
+      pieces.has(piece)
+        == (is_piece(piece, changes, side, size) and (piece.change else -1) < number)
+    }
+
     if change is :replace(own_side, origin, _) and own_side == side {
       pieces.push(Piece { origin, change: number })
     }
   }
 
+  proof rank_is_the_order(pieces, marks, changes, side, size)
   pieces.sorted_by(piece => rank(piece, changes, marks.movers))
 }
 
@@ -61,14 +116,65 @@ fn rank<T: Owned>(piece: Piece, changes: [Change<T>], movers: Owners) -> (Int, I
     (changes.size, movers.of(start))
   }
 
-  if carrier is some(number) and changes[number] is :move(_, _, place) {
+  if carrier is some(number) and changes.get(number) is some(:move(_, _, place)) {
     (place, number, start, turn)
   } else {
     (start, turn, 0, 0)
   }
 }
 
-fn rebuild<T: Owned>(edit items: List<T>, pieces: [Piece], edit bundles: [List<T>]) -> Lineage {
+fn rebuild<T: Owned>(
+  edit items: List<T>,
+  pieces: [Piece],
+  edit bundles: [List<T>],
+  changes: ProofOnly<List<Change<T>>>,
+) -> Lineage {
+  spec before = old items
+  proved require are_apart(pieces, items.size), bundles.size == changes.size
+  proved require every piece in pieces {
+    if piece.change is some(number) {
+      0 <= number < bundles.size and identical(bundles[number], changes[number].items())
+    }
+  }
+
+  claim result.heirs.size == before.size, result.origins.size == items.size
+  claim any targets: List<Span> {
+    is_laid_out(items, before, pieces, targets, changes, result.heirs)
+  }
+
+  claim every piece in pieces {
+    if piece.change is some(number) { holds(before, piece.origin, bundles[number]) }
+  }
+
+  claim every number, bundle in bundles {
+    identical(bundle, (old bundles)[number]) or any piece in pieces { piece.change == number }
+  }
+
   size = items.size
-  Lineage(pieces, layout.assemble(edit items, pieces, edit bundles), size)
+  targets = layout.assemble(edit items, pieces, edit bundles)
+  lineage = Lineage(pieces, targets, size)
+  prove is_laid_out(items, before, pieces, targets, changes, lineage.heirs)
+  lineage
+}
+
+fn relink(
+  edit left_rows: List<Partners>,
+  edit right_rows: List<Partners>,
+  left: Lineage,
+  right: Lineage,
+) {
+  proved require are_mirrored(left_rows, right_rows)
+  proved require left.heirs.size == left_rows.size, right.heirs.size == right_rows.size
+  claim left_rows.size == left.origins.size, right_rows.size == right.origins.size
+  claim are_mirrored(left_rows, right_rows)
+  claim every near: Int, far: Int {
+    joins(left_rows, near, far) == descends(old left_rows, left.heirs, right.heirs, near, far)
+  }
+
+  proof rows.partners_exist(left_rows, right_rows)
+  proof rows.partners_exist(right_rows, left_rows)
+  proof inheriting_is_descent(left_rows, left, right)
+  proof inheriting_is_descent(right_rows, right, left)
+  left_rows = rows.inherit(left_rows, left.origins, right.heirs)
+  right_rows = rows.inherit(right_rows, right.origins, left.heirs)
 }

@@ -44,9 +44,12 @@ pub fn Owners.new(spans: [Span], size: Size) -> Owners fails Overlap {
 }
 
 pub spec fn Owners.are_of(self, spans: [Span]) -> Bool {
-  every at: Int, number: Int {
-    (@of(at) == number) == (0 <= number < spans.size and spans[number].has(at))
-  }
+  (every number, span in spans {
+    every at in span.start..span.end { 0 <= at < @numbers.size and @numbers[at] == number }
+  })
+    and every at, owner in @numbers {
+      if owner is some(number) { 0 <= number < spans.size and spans[number].has(at) }
+    }
 }
 
 // Returns the span that has this item.

@@ -1,0 +1,125 @@
+// Lemmas for the claims about revisions.
+
+part of linked
+
+proof fn clashes_are_found<T: Owned>(marks: Marks, changes: [Change<T>], number: Int, size: Size) {
+  require 0 <= number < changes.size
+
+  spec one = changes[number]
+  spec side = one.side()
+
+  require are_sound(changes, side, size), marks.are_of(changes, side)
+
+  claim if marks.clash_with(one) is some((other, clash)) {
+    0 <= other < changes.size and other != number and one.runs_into(changes[other], clash)
+  } else {
+    every j, other in changes {
+      if j != number {
+        every clash: Clash { not one.runs_into(other, clash) }
+      }
+    }
+  }
+
+  prove not one.has_fault(:no_such_range, size) and not one.has_fault(:moves_into_itself, size)
+  prove every at: Int {
+    if marks.movers.of(at) is some(j) { 0 <= j < changes.size and changes[j].moved(side).has(at) }
+  }
+
+  prove every at: Int {
+    if marks.replacers.of(at) is some(j) {
+      0 <= j < changes.size and changes[j].replaced(side).has(at)
+    }
+  }
+
+  prove every j, other in changes {
+    replaced = other.replaced(side)
+    moved = other.moved(side)
+    (if one.span().meets(replaced) {
+      marks.replacers.of(max(one.span().start, replaced.start)) == j
+    }) and (if one.span().meets(moved) { marks.movers.of(max(one.span().start, moved.start)) == j })
+  }
+
+  prove every j, other in changes {
+    every place: Int {
+      (marks.replacers.around(place) == j) == other.replaced(side).surrounds(place)
+    }
+  }
+
+  prove every j, other in changes {
+    every place: Int {
+      (marks.movers.around(place) == j) == other.moved(side).surrounds(place)
+    }
+  }
+}
+
+proof fn rank_is_the_order<T: Owned>(
+  pieces: [Piece],
+  marks: Marks,
+  changes: [Change<T>],
+  side: Side,
+  size: Size,
+) {
+  require are_sound(changes, side, size), are_compatible(changes, side), marks.are_of(changes, side)
+  require every piece in pieces { is_piece(piece, changes, side, size) }
+  claim every a in pieces {
+    every b in pieces {
+      (a == b or rank(a, changes, marks.movers) != rank(b, changes, marks.movers))
+        and (rank(a, changes, marks.movers) < rank(b, changes, marks.movers))
+          == goes_before(a, b, changes, side)
+    }
+  } by {
+    carrier_is_marked(a, marks, changes, side, size)
+    carrier_is_marked(b, marks, changes, side, size)
+  }
+}
+
+proof fn carrier_is_marked<T: Owned>(
+  piece: Piece,
+  marks: Marks,
+  changes: [Change<T>],
+  side: Side,
+  size: Size,
+) {
+  require are_sound(changes, side, size), are_compatible(changes, side), marks.are_of(changes, side)
+  require is_piece(piece, changes, side, size)
+  claim carrier(piece, changes, side)
+    == if piece.origin.is_empty() {
+      marks.movers.around(piece.origin.start)
+    } else {
+      marks.movers.of(piece.origin.start)
+    }
+}
+
+// Whether two new items stand for old ones that were linked.
+spec fn descends(
+  old_rows: [Partners],
+  heirs: [Span],
+  far_heirs: [Span],
+  near: Int,
+  far: Int,
+) -> Bool {
+  any was in 0..heirs.size {
+    heirs[was].has(near) and any far_was in 0..far_heirs.size {
+      far_heirs[far_was].has(far) and joins(old_rows, was, far_was)
+    }
+  }
+}
+
+proof fn inheriting_is_descent(old_rows: [Partners], own: Lineage, other: Lineage) {
+  claim every near: Int, far: Int {
+    descends(old_rows, own.heirs, other.heirs, near, far)
+      == (0 <= near < own.origins.size
+        and rows.inherits(old_rows, own.origins[near], other.heirs, far))
+  }
+}
+
+proof fn heirs_are_linked<T: Owned>(before: Linked<T>, after: Linked<T>, record: Record) {
+  require every near: Int, far: Int {
+    joins(after.left.rows, near, far)
+      == descends(before.left.rows, record.left.heirs, record.right.heirs, near, far)
+  }
+
+  claim after.has_links_revised(before, record)
+
+  links_are_rows(before)
+}

@@ -1,0 +1,192 @@
+// The rules of a revision, which its claims are worded with. None of this ever runs.
+
+part of linked
+
+// Whether the problem is a true reason to refuse these changes.
+pub spec fn Linked.is_reason_not_to_revise(self, problem: Problem, changes: [Change<T>]) -> Bool {
+  match problem {
+    :bad_change(number, fault) =>
+      0 <= number < changes.size and changes[number].has_fault(fault, @size(changes[number].side()))
+    else => names_clash(problem, changes)
+  }
+}
+
+// No change has a fault, and no two of them clash.
+pub spec fn Linked.can_revise(self, changes: [Change<T>]) -> Bool {
+  Side.all.all(side => are_sound(changes, side, @size(side)) and are_compatible(changes, side))
+}
+
+spec fn are_sound<T: Owned>(changes: [Change<T>], side: Side, size: Int) -> Bool {
+  every change in changes {
+    if change.side() == side {
+      every fault: Fault { not change.has_fault(fault, size) }
+    }
+  }
+}
+
+spec fn are_compatible<T: Owned>(changes: [Change<T>], side: Side) -> Bool {
+  every i, one in changes {
+    every j, other in changes {
+      if i != j and one.side() == side {
+        every clash: Clash { not one.runs_into(other, clash) }
+      }
+    }
+  }
+}
+
+spec fn names_clash<T: Owned>(problem: Problem, changes: [Change<T>]) -> Bool {
+  problem is :changes_clash(first, second, clash)
+    and 0 <= first < second < changes.size
+    and (changes[first].runs_into(changes[second], clash)
+      or changes[second].runs_into(changes[first], clash))
+}
+
+spec fn Change.span(self) -> Span {
+  match self {
+    :replace(_, span, _) | :move(_, span, _) => span
+  }
+}
+
+spec fn Change.has_fault(self, fault: Fault, size: Int) -> Bool {
+  match fault {
+    :no_such_range => not (0 <= @span().start <= @span().end <= size)
+    :no_such_place => self is :move(_, _, place) and (place < 0 or place > size)
+    :moves_nothing => self is :move(_, span, _) and span.start == span.end
+    :moves_into_itself => self is :move(_, span, place) and span.surrounds(place)
+  }
+}
+
+spec fn Change.runs_into(self, other: Change<T>, clash: Clash) -> Bool {
+  replaced = other.replaced(@side())
+  moved = other.moved(@side())
+  match clash {
+    :both_replace => self is :replace(_, span, _) and span.meets(replaced)
+    :both_move => self is :move(_, span, _) and span.meets(moved)
+    :replaces_across_moved =>
+      self is :replace(_, span, _) and span.meets(moved) and not moved.contains(span)
+    :inserts_in_replaced =>
+      self is :replace(_, span, _) and span.start == span.end and replaced.surrounds(span.start)
+    :moves_into_replaced => self is :move(_, _, place) and replaced.surrounds(place)
+    :moves_into_moved => self is :move(_, _, place) and moved.surrounds(place)
+  }
+}
+
+// Two items are linked just when old items that they stand for were.
+pub spec fn Linked.has_links_revised(self, before: Linked<T>, record: Record) -> Bool {
+  every left: Int, right: Int {
+    @joins(:left, left, right) == any link: Link {
+      before.has_link(link)
+        and record.heirs(:left, link.left).has(left)
+        and record.heirs(:right, link.right).has(right)
+    }
+  }
+}
+
+// Whether one side is its pieces put end to end, and the record says where each of them is.
+pub spec fn Linked.has_items_revised(
+  self,
+  before: Linked<T>,
+  side: Side,
+  changes: [Change<T>],
+  record: Record,
+) -> Bool {
+  any pieces: List<Piece>, targets: List<Span> {
+    are_pieces(pieces, changes, side, before.size(side))
+      and is_laid_out(
+        @items(side),
+        before.items(side),
+        pieces,
+        targets,
+        changes,
+        record.trail(side).heirs,
+      )
+  }
+}
+
+spec fn is_laid_out<T: Owned>(
+  items: [T],
+  before: [T],
+  pieces: [Piece],
+  targets: [Span],
+  changes: [Change<T>],
+  heirs: [Span],
+) -> Bool {
+  targets.size == pieces.size and are_end_to_end(targets, items.size) and every k, piece in pieces {
+    holds(items, targets[k], contents(piece, before, changes.map(change => change.items())))
+      and every was in piece.origin.start..piece.origin.end { heirs.get(was) == targets[k] }
+  }
+}
+
+// There's one piece for each replacement and one for each item that isn't replaced, and they're in
+// order.
+spec fn are_pieces<T: Owned>(pieces: [Piece], changes: [Change<T>], side: Side, size: Int) -> Bool {
+  (every piece: Piece { pieces.has(piece) == is_piece(piece, changes, side, size) })
+    and every j, piece in pieces {
+      every i in 0..j { goes_before(pieces[i], piece, changes, side) }
+    }
+}
+
+spec fn is_piece<T: Owned>(piece: Piece, changes: [Change<T>], side: Side, size: Int) -> Bool {
+  at = piece.origin.start
+  if piece.change is some(number) {
+    0 <= number < changes.size
+      and changes[number] is :replace(own_side, span, _)
+      and own_side == side
+      and span == piece.origin
+  } else {
+    0 <= at < size
+      and piece.origin.end == at + 1
+      and every change in changes { not change.replaced(side).has(at) }
+  }
+}
+
+// Pieces that travel together keep their order, and so do those that stay. Otherwise one that
+// travels is where its move arrives.
+spec fn goes_before<T: Owned>(a: Piece, b: Piece, changes: [Change<T>], side: Side) -> Bool {
+  if carrier(a, changes, side) == carrier(b, changes, side) {
+    own_spot(a).is_before(own_spot(b))
+  } else {
+    final_spot(a, changes, side).is_before(final_spot(b, changes, side))
+  }
+}
+
+// The move that a piece travels with.
+spec fn carrier<T: Owned>(piece: Piece, changes: [Change<T>], side: Side) -> Int? {
+  changes.find_where(change => {
+    moved = change.moved(side)
+    if piece.origin.is_empty() {
+      moved.surrounds(piece.origin.start)
+    } else {
+      moved.contains(piece.origin)
+    }
+  })
+}
+
+// A change that arrives at a place, or else the old items that start there.
+spec data Spot { place: Int, arrival: Int? }
+
+spec fn Spot.is_before(self, other: Spot) -> Bool {
+  if @place != other.place { return @place < other.place }
+  number = @arrival else return false
+  other_number = other.arrival else return true
+  number < other_number
+}
+
+spec fn own_spot(piece: Piece) -> Spot {
+  Spot {
+    place: piece.origin.start,
+    arrival: if piece.origin.is_empty() { piece.change } else { none },
+  }
+}
+
+spec fn final_spot<T: Owned>(piece: Piece, changes: [Change<T>], side: Side) -> Spot {
+  if carrier(piece, changes, side) is some(number) and changes[number] is :move(_, _, place) {
+    Spot { place, arrival: number }
+  } else {
+    own_spot(piece)
+  }
+}
+
+spec fn Change.items(self) -> [T] {
+  if self is :replace(_, _, items) { items } else { [] }
+}
