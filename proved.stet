@@ -1,6 +1,6 @@
 // Laws about several calls. This file is only here for its proofs, and users can't import it.
 
-import ./linked { Cut, Link, Linked, Side, Span }
+import ./linked { Change, Cut, Link, Linked, Record, Side, Span }
 
 // Splitting at any offered cut succeeds, and rejoining gives back every item and every link.
 pub fn split_and_rejoin(edit pair: Linked<Int>, cut: Cut) {
@@ -106,3 +106,35 @@ pub fn split_and_merge(edit pair: Linked<Int>, side: Side, at: Int, pieces: [Int
   pair.merge(side, Span(at, at + pieces.size), item)
   proof linked.equality_is_by_content(pair, before)
 }
+
+// Moving never loses or adds an item or a link.
+pub fn move_and_compare(edit pair: Linked<Int>, changes: [Change<Int>]) -> Record {
+  spec before = old pair
+  require changes.all(change => change is :move(_, _, _))
+  claim if succeeds {
+    every side: Side {
+      (every was, item in before.items(side) {
+        pair.items(side).get(went_to(result, side, was)) == item
+      })
+        and (every one in 0..before.size(side) {
+          every other in 0..one { went_to(result, side, one) != went_to(result, side, other) }
+        })
+        and every now in 0..pair.size(side) {
+          any was in 0..before.size(side) { went_to(result, side, was) == now }
+        }
+    }
+  }
+
+  claim if succeeds {
+    every left in 0..before.size(:left) {
+      every right in 0..before.size(:right) {
+        pair.has_link(Link(went_to(result, :left, left), went_to(result, :right, right)))
+          == before.has_link(Link(left, right))
+      }
+    }
+  }
+
+  pair.revise(copy changes).record
+}
+
+spec fn went_to(record: Record, side: Side, was: Int) -> Int { record.heirs(side, was).start }

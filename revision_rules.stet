@@ -82,6 +82,52 @@ pub spec fn Linked.has_links_revised(self, before: Linked<T>, record: Record) ->
   }
 }
 
+// Whether the record says exactly where each old item of one side went. This follows from
+// `has_items_revised`, but it's what a user would see, and doesn't depend on the rules of order.
+pub spec fn Linked.is_as_recorded(
+  self,
+  before: Linked<T>,
+  side: Side,
+  changes: [Change<T>],
+  record: Record,
+) -> Bool {
+  old_size = before.size(side)
+
+  // An item that isn't replaced went to one position, and it's there.
+  are_kept = every was, item in before.items(side) {
+    holds(@items(side), record.heirs(side, was), [item])
+      or any change in changes { change.replaced(side).has(was) }
+  }
+
+  // One that's replaced went to just the items that replaced it.
+  are_replaced = every change in changes {
+    every was in change.replaced(side).start..change.replaced(side).end {
+      holds(@items(side), record.heirs(side, was), change.items())
+    }
+  }
+
+  // Two items only go to the same position if they're replaced together.
+  are_distinct = every one in 0..old_size {
+    every other in 0..one {
+      if record.heirs(side, one).meets(record.heirs(side, other)) {
+        any change in changes {
+          change.replaced(side).has(one) and change.replaced(side).has(other)
+        }
+      }
+    }
+  }
+
+  // There's no position that nothing went to, unless something was inserted.
+  are_all = (every now in 0..@size(side) {
+    any was in 0..old_size { record.heirs(side, was).has(now) }
+  })
+    or any change in changes {
+      change is :replace(own_side, span, _) and own_side == side and span.is_empty()
+    }
+
+  are_kept and are_replaced and are_distinct and are_all
+}
+
 // Whether one side is its pieces put end to end, and the record says where each of them is.
 pub spec fn Linked.has_items_revised(
   self,

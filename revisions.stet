@@ -32,6 +32,10 @@ pub fn Linked.revise(edit self, take changes: List<Change<T>>) -> ignorable Revi
     }
   }
 
+  claim if succeeds {
+    every side: Side { @is_as_recorded(before, side, given, result.record) }
+  }
+
   claim if succeeds { @has_links_revised(before, result.record) }
 
   for number, change in changes {
@@ -61,6 +65,8 @@ pub fn Linked.revise(edit self, take changes: List<Change<T>>) -> ignorable Revi
   relink(edit @left.rows, edit @right.rows, left, right)
   record = Record { left: Trail(left.heirs), right: Trail(right.heirs) }
   proof heirs_are_linked(before, self, record)
+  proof layout_is_recorded(before, self, :left, given, record)
+  proof layout_is_recorded(before, self, :right, given, record)
   Revision { removed: bundles, record }
 }
 

@@ -123,3 +123,85 @@ proof fn heirs_are_linked<T: Owned>(before: Linked<T>, after: Linked<T>, record:
 
   links_are_rows(before)
 }
+
+proof fn layout_is_recorded<T: Owned>(
+  before: Linked<T>,
+  after: Linked<T>,
+  side: Side,
+  changes: [Change<T>],
+  record: Record,
+) {
+  require after.has_items_revised(before, side, changes, record),
+    changes.size <= Size.largest(),
+    record.old_size(side) == before.size(side)
+  claim after.is_as_recorded(before, side, changes, record)
+
+  prove every pieces: List<Piece>, targets: List<Span> {
+    if are_pieces(pieces, changes, side, before.size(side))
+        and is_laid_out(
+          after.items(side),
+          before.items(side),
+          pieces,
+          targets,
+          changes,
+          record.trail(side).heirs,
+        ) {
+      after.is_as_recorded(before, side, changes, record)
+    }
+  } by {
+    pieces_are_recorded(before, after, side, changes, record, pieces, targets)
+  }
+}
+
+proof fn pieces_are_recorded<T: Owned>(
+  before: Linked<T>,
+  after: Linked<T>,
+  side: Side,
+  changes: [Change<T>],
+  record: Record,
+  pieces: [Piece],
+  targets: [Span],
+) {
+  require changes.size <= Size.largest(), record.old_size(side) == before.size(side)
+  require every piece: Piece {
+    pieces.has(piece) == is_piece(piece, changes, side, before.size(side))
+  }
+
+  require is_laid_out(
+    after.items(side),
+    before.items(side),
+    pieces,
+    targets,
+    changes,
+    record.trail(side).heirs,
+  )
+  claim after.is_as_recorded(before, side, changes, record)
+
+  prove every piece in pieces { is_piece(piece, changes, side, before.size(side)) }
+  prove every k, piece in pieces {
+    every was in piece.origin.start..piece.origin.end { record.heirs(side, was) == targets[k] }
+  }
+
+  prove every number, change in changes {
+    if change is :replace(own_side, origin, _) and own_side == side {
+      pieces.has(Piece { origin, change: number })
+    }
+  }
+
+  prove every was in 0..before.size(side) {
+    pieces.has(Piece { origin: Span(was, was + 1), change: none })
+      or any change in changes { change.replaced(side).has(was) }
+  }
+
+  prove every was in 0..before.size(side) {
+    any piece in pieces { piece.origin.has(was) }
+  }
+
+  prove every k, piece in pieces {
+    if not piece.origin.is_empty() { record.heirs(side, piece.origin.start) == targets[k] }
+  }
+
+  prove every now in 0..after.size(side) {
+    any k in 0..pieces.size { targets[k].has(now) }
+  }
+}
