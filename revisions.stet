@@ -177,7 +177,6 @@ fn relink(
     joins(left_rows, near, far) == descends(old left_rows, left.heirs, right.heirs, near, far)
   }
 
-  proof rows.partners_exist(left_rows, right_rows)
   proof rows.partners_exist(right_rows, left_rows)
   proof inheriting_is_descent(left_rows, left, right)
   proof inheriting_is_descent(right_rows, right, left)

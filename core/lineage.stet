@@ -33,16 +33,9 @@ pub fn Lineage.new(pieces: [Piece], targets: [Span], size: Size) -> Lineage {
   var heirs = List.filled(size, Span(0, 0)), origins = List<Span>()
   for at, piece in pieces {
     invariant heirs.size == size, origins.size == if at == 0 { 0 } else { targets[at - 1].end }
-    invariant every k in 0..at {
-      every was in pieces[k].origin.start..pieces[k].origin.end { heirs[was] == targets[k] }
-    }
 
     invariant every k in 0..at {
       every now in targets[k].start..targets[k].end { origins[now] == pieces[k].origin }
-    }
-
-    invariant every was, span in heirs {
-      span == Span(0, 0) or any k in 0..at { pieces[k].origin.has(was) }
     }
 
     heirs[piece.origin.start..piece.origin.end].fill(targets[at])

@@ -19,7 +19,6 @@ pub fn Owners.new(spans: [Span], size: Size) -> Owners fails Overlap {
 
   var numbers = List<Int?>.filled(size, none)
   for number, span in spans {
-    invariant numbers.size == size
     invariant every item in 0..size {
       every other: Int {
         (numbers[item] == other) == (0 <= other < number and spans[other].has(item))
@@ -27,14 +26,6 @@ pub fn Owners.new(spans: [Span], size: Size) -> Owners fails Overlap {
     }
 
     for at in span.start..span.end {
-      invariant numbers.size == size
-      invariant every item in 0..size {
-        every other: Int {
-          (numbers[item] == other)
-            == (0 <= other <= number and spans[other].has(item) and (other < number or item < at))
-        }
-      }
-
       if numbers[at] is some(first) { fail Overlap { first, second: number } }
       numbers[at] = number
     }

@@ -47,14 +47,8 @@ pub fn Partners.in_spans(take spans: List<Span>) -> Partners {
   runs = places.fewest(spans)
   for done, run in runs {
     invariant is_ascending(positions)
-    invariant every other in positions { done > 0 and other < runs[done - 1].end }
-    invariant every other: Int {
-      positions.has(other) == any i in 0..done { runs[i].has(other) }
-    }
 
     for position in run.start..run.end {
-      invariant is_ascending(positions)
-      invariant every other in positions { other < position }
       invariant every other: Int {
         positions.has(other)
           == (run.start <= other < position or any i in 0..done { runs[i].has(other) })

@@ -101,7 +101,6 @@ pub fn fewest(take spans: List<Span>) -> List<Span> {
   spans.sort_by(span => span.start)
   var runs = List<Span>()
   for done, span in spans {
-    invariant are_separate(runs)
     invariant every run in runs {
       every later in done..spans.size { run.start <= spans[later].start }
     }

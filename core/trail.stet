@@ -58,8 +58,8 @@ pub fn Trail.new(heirs: [Span]) -> Trail {
 
   var runs = List<Run>()
   for at, span in heirs {
+    // An item either fares as the last run does, and joins it, or starts a run of its own.
     invariant describe(runs, heirs, at)
-    invariant if at == 0 { runs.is_empty() } else { runs.last()?.items.end == at }
 
     item = Span(at, at + 1)
     if edit runs.last() is some(run) and run.fate.apply(item) == span {

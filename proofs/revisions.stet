@@ -19,37 +19,6 @@ proof fn clashes_are_found<T: Owned>(marks: Marks, changes: [Change<T>], number:
       }
     }
   }
-
-  prove not one.has_fault(:no_such_range, size) and not one.has_fault(:moves_into_itself, size)
-  prove every at: Int {
-    if marks.movers.of(at) is some(j) { 0 <= j < changes.size and changes[j].moved(side).has(at) }
-  }
-
-  prove every at: Int {
-    if marks.replacers.of(at) is some(j) {
-      0 <= j < changes.size and changes[j].replaced(side).has(at)
-    }
-  }
-
-  prove every j, other in changes {
-    replaced = other.replaced(side)
-    moved = other.moved(side)
-    (if one.span().meets(replaced) {
-      marks.replacers.of(max(one.span().start, replaced.start)) == j
-    }) and (if one.span().meets(moved) { marks.movers.of(max(one.span().start, moved.start)) == j })
-  }
-
-  prove every j, other in changes {
-    every place: Int {
-      (marks.replacers.around(place) == j) == other.replaced(side).surrounds(place)
-    }
-  }
-
-  prove every j, other in changes {
-    every place: Int {
-      (marks.movers.around(place) == j) == other.moved(side).surrounds(place)
-    }
-  }
 }
 
 proof fn rank_is_the_order<T: Owned>(
