@@ -37,11 +37,19 @@ fn Change.side(self) -> Side {
 
 // Returns the items that this replaces on one side, which may be none.
 fn Change.replaced(self, side: Side) -> Span {
+  claim every at: Int {
+    result.has(at) == (self is :replace(_, _, _) and @side() == side and @span().has(at))
+  }
+
   if self is :replace(own_side, span, _) and own_side == side { span } else { Span(0, 0) }
 }
 
 // Returns the items that this moves on one side, which may be none.
 fn Change.moved(self, side: Side) -> Span {
+  claim every at: Int {
+    result.has(at) == (self is :move(_, _, _) and @side() == side and @span().has(at))
+  }
+
   if self is :move(own_side, span, _) and own_side == side { span } else { Span(0, 0) }
 }
 
