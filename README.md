@@ -31,7 +31,7 @@ fn main() {
 demo/main.stet is a longer example. Build it with `stet build demo/main.stet -o tmp/demo`.
 
 ## Calls
-A `Linked<T>` has a `:left` and a `:right` side, both with items of type `T`. If your two sides hold different things, make `T` a variant. Positions count from 0, and `Span(start, end)` leaves out `end`. A call that's given a position or range that doesn't exist fails with a `Problem` that names it, and changes nothing.
+A `Linked<T>` has a `:left` and a `:right` side, both with items of type `T`. If your two sides hold different things, make `T` a variant. Positions count from 0, and `Span(start, end)` leaves out `end`. A call that's given a position or range that doesn't exist fails with a `Problem` that names it, or in a revision its change, and changes nothing.
 
 | Call | What it does |
 |-|-|
@@ -45,6 +45,7 @@ A `Linked<T>` has a `:left` and a `:right` side, both with items of type `T`. If
 | `split(side, at, pieces)` | Replaces an item with one or more pieces. Each gets all of its links. |
 | `merge(side, span, merged)` | Replaces one or more items with one, which gets all of their links. |
 | `replace(side, span, items)` | The general edit. Each new item gets all the links of the old ones, which are returned. |
+| `revise(changes)` | Makes many replacements and moves in one go. See Revisions, below. |
 | `project(side, span)` | Returns exactly the linked items of the other side, as the fewest ranges, in order. |
 | `cover(side, span)` | Returns the smallest single range around those, or none. |
 | `grow(selection)` | Returns the smallest pair of ranges that contains the selection and that no link leaves. |
@@ -55,13 +56,58 @@ A `Linked<T>` has a `:left` and a `:right` side, both with items of type `T`. If
 
 `Cut(left, right)` counts the items before it on each side. Unlinked items can go on either side of a cut, so `cuts()` returns each place as a `Gap` with a `first` and a `last` cut, and each sequence can be cut anywhere between the two.
 
+## Revisions
+To make many changes, as when you retokenize a book or take in an editor's corrections, use one revision. It's far quicker than single edits, you needn't renumber anything, and a bad change can't leave the work half done. It's also how to reorder items and keep their links.
+
+```stet
+var pair = Linked.new(english, german, links)
+revision = pair.revise([
+  :replace(:left, Span(4, 5), ["phone", "book"]),
+  :replace(:left, Span(2, 2), ["just"]),  // With an empty range, it's an insertion.
+  :replace(:left, Span(0, 2), ["I've"]),
+  :move(:right, Span(4, 5), 2),
+])
+
+Console.print(pair.items(:left).join(" "))  // I've just read the phone book
+Console.print(pair.items(:right).join(" "))  // Ich habe gelesen das Buch
+Console.print(revision.removed[2].join(" "))  // I have
+
+// A highlight on "have read" is now on "I've" and "read".
+for run in revision.record.locate(:left, Span(1, 3)) {
+  Console.print("{run.start}..{run.end}")  // 0..1, and then 2..3
+}
+```
+Every position refers to the pair as it stood before the call, and a place counts the items before it. A `Change` is one of these:
+- `:replace(side, span, items)` treats links as `replace` does, and with no items it's a deletion. If both ends of a link are replaced, each new item of one end is linked to each new item of the other.
+- `:move(side, span, place)` takes the items to that place in order, each with just its own links. The place may be at an edge of the range.
+
+A replacement of items that all lie in one moved range travels with it. So does an insertion strictly inside that range, but one at its edge stays behind. Insertions and moves that arrive at the same place come in list order, after the replacement of a range that ends there, and before that of one that starts there. Otherwise the list's order doesn't affect the pair.
+
+The `Revision` that comes back has two fields:
+- `removed` has the old items that each change took out, by its position in the list.
+- `record.locate(side, span)` says where an old range went, as the fewest ranges, in order. A replaced item went to all the items that replaced it, and a deleted one went nowhere. Inserted items are never in an answer. A range that didn't exist before the revision is refused, and later edits don't change the answers.
+
+The whole revision is refused with `:bad_change(number, fault)` or `:changes_clash(first, second, clash)`, which name changes by their position in the list, from 0. Only changes to the same side can clash.
+
+| Fault or clash | What's wrong |
+|-|-|
+| `:no_such_range`, `:no_such_place` | A change's range, or a move's place, doesn't exist. |
+| `:moves_nothing` | A move's range is empty. |
+| `:moves_into_itself` | A move's place is strictly inside its own range. |
+| `:both_replace`, `:both_move` | Two replaced ranges share an item, or two moved ranges do. |
+| `:replaces_across_moved` | A replaced range has items both inside and outside a moved range. |
+| `:inserts_in_replaced` | An insertion, even of nothing, is strictly inside a replaced range. |
+| `:moves_into_replaced`, `:moves_into_moved` | A move's place is strictly inside another change's range. |
+
 ## Speed and memory
 `project`, `cover` and `grow` only visit the items that they select, and their links. `can_cut`, `split_off` and `append` take time in proportion to the tail, and `cuts` visits each item twice. An edit renumbers the links that come after it, so with a million items a side it takes about 30 ms at the start, and under a microsecond at the end unless links reach far back from there. `link` and `unlink` take time in proportion to the links that their two items have.
 
+A revision rebuilds the whole pair, in time that's about in proportion to the items, the links before and after, and the changes, in whatever order. With a million items a side, splitting every fifth takes about 0.3 s, and a single change isn't much quicker. Its record needs memory only for the changes, and answers by a binary search.
+
 So on a long pair:
-- To change an item and keep its links, use `get` and not `replace`. To make many other changes throughout, build a new pair.
+- To change an item and keep its links, use `get` and not `replace`. To make many other changes throughout, use `revise`.
 - To cut it into many pieces, go from the last cut to the first. With 100,000 items a side in 5,000 pieces, that takes 5 ms, and the other way takes 2 s.
-- To rewrite a long passage, `delete` it and `insert` the new one. `replace` links every new item to every old partner, so for 10,000 linked words it makes 100 million links, in 1.5 GB.
+- To rewrite a long passage, `delete` it and `insert` the new one. A replacement, alone or in a revision, links every new item to every old partner, so for 10,000 linked words it makes 100 million links, in 1.5 GB.
 
 A call that takes out most of a sequence frees its memory, so it's cheap to keep small pieces of a long pair. A pair that shrinks a little at a time keeps its spare room, as a list does.
 
@@ -69,6 +115,9 @@ A call that takes out most of a sequence frees its memory, so it's cheap to keep
 - A link never points at an item that isn't there, and it's the same from both sides.
 - Making a pair, linking, unlinking and each of the five edits leave exactly the items and links that the table says, and every other link stays with its items.
 - An item that an edit of its sequence doesn't involve keeps the same partners. Only a deletion can leave an item of the other side with no links. Deleting what was just inserted, or merging what was just split, gives back the same pair (proved.stet).
+- A revision leaves exactly the items that Revisions says, in that order, and returns the old items of each replacement. Two items are then linked just when old items that they stand for were.
+- Its record says exactly where each old item went, and `locate` gives that for any old range as the fewest ranges, in order.
+- A revision that only moves items never loses or adds an item or a link (proved.stet).
 - `get` returns the item at that position of that side, or none if there isn't one. Storing an item through it changes no other item and no link (proved.stet).
 - `links` and `partners` list every link that they should, once and in order.
 - `project` and `cover` return exactly what the table says.
@@ -76,8 +125,8 @@ A call that takes out most of a sequence frees its memory, so it's cheap to keep
 - `cuts` and `can_cut` offer every cut that breaks no link, and no other.
 - Splitting at an offered cut succeeds, and rejoining gives back every item and every link (proved.stet).
 - Two pairs are `==` just when they have the same items and links, however each was made.
-- A call fails only for a position, range or cut that doesn't exist, a cut that would break a link, or a split or merge of nothing. A call that fails changes nothing.
-- A `Problem` gives the true reason. It names a position, range or cut that was given and doesn't exist, or a link that exists and that the cut would break. If there are several, the claims don't say which.
+- A call fails only for a position, range or cut that doesn't exist, a cut that would break a link, a split or merge of nothing, or a revision with one of the faults or clashes in its table. A call that fails changes nothing.
+- A `Problem` gives the true reason. It names a position, range or cut that was given and doesn't exist, or a link that exists and that the cut would break. For a revision, it names a change that has that fault, or two that have that clash. If there are several, the claims don't say which.
 - No call panics, though memory can run out.
 
 The proofs are checked for items of type Int. Apart from `==`, the code never looks inside an item.
@@ -85,6 +134,6 @@ The proofs are checked for items of type Int. Apart from `==`, the code never lo
 ## What's only tested
 - The wording of problems.
 - Speed. test/large.stet runs the calls on a million items a side, and fails if a check takes 10 s of CPU time, where each should take well under one. That catches one of those checks becoming quadratic, but not a few times slower. It doesn't time the slow uses that are described above. The times above were measured, and nothing checks them.
-- Memory. test/memory.stet makes small pairs from long ones by each call that can, and fails if they hold on to the long ones' memory.
+- Memory. test/memory.stet makes small pairs from long ones by each call that can, and fails if they or a revision's record hold on to the long ones' memory.
 
-The tests also compare edits, projection, growth and cuts with a plain model.
+The tests also compare edits, revisions, projection, growth and cuts with a plain model.

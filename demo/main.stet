@@ -1,4 +1,5 @@
-// Lines up an English sentence with its German translation, and then edits, selects and cuts them.
+// Lines up an English sentence with its German translation, and then edits, selects, cuts and
+// revises them.
 
 import linked { Link, Linked, Selection, Side, Span }
 
@@ -55,4 +56,10 @@ fn main() {
   Console.print("  {quote_all(pair)} and {quote_all(tail)}")
   pair.append(tail)
   Console.print("  {quote_all(pair)}, with {pair.links().size} links")
+
+  Console.print("Revised in one go, with a move:")
+  revision = pair.revise([:replace(:left, Span(0, 2), words("I've")), :move(:right, Span(5, 6), 3)])
+  Console.print("  {quote_all(pair)}")
+  parts = revision.record.locate(:right, Span(4, 6)).map(run => quote(pair, :right, run))
+  Console.print("  The last two German words went to {parts.join(" ")}")
 }

@@ -20,5 +20,8 @@ test "the demo prints what each call does" {
     "Split at a cut, and rejoined:",
     "  [I have] = [Ich habe] and [never read the phone book] = [nie das Telefonbuch gelesen]",
     "  [I have never read the phone book] = [Ich habe nie das Telefonbuch gelesen], with 7 links",
+    "Revised in one go, with a move:",
+    "  [I've never read the phone book] = [Ich habe nie gelesen das Telefonbuch]",
+    "  The last two German words went to [gelesen] [Telefonbuch]",
   ]
 }
