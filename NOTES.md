@@ -20,7 +20,7 @@ None.
 ## Other rules
 - A cut keeps the two starts together and the two ends together, so two halves that have swapped
   places offer no cut between them.
-- An empty range in a selection holds no items, so it doesn't stretch the grown selection to reach it.
+- An empty range in a selection holds no items, so the grown one isn't stretched to reach it.
 - A link that's given twice counts once, and so does one that two merged items both had.
 - An item that's inserted between two items with the same partner still has no links.
 - Deleting an item never deletes its partners, even if that leaves them with no links.

@@ -30,6 +30,8 @@ fn main() {
 ```
 demo/main.stet is a longer example. Build it with `stet build demo/main.stet -o tmp/demo`.
 
+A program that adds this package can be built and proved, but `stet release` of it fails. That step holds the package to its `must not panic` line, and rejects the guards that are proved from its claims. Moving that line from linked.stet to proved.stet lets the release through.
+
 ## Calls
 A `Linked<T>` has a `:left` and a `:right` side, both with items of type `T`. If your two sides hold different things, make `T` a variant. Positions count from 0, and `Span(start, end)` leaves out `end`. A call that's given a position or range that doesn't exist fails with a `Problem` that names it, or in a revision its change, and changes nothing.
 
