@@ -1,0 +1,28 @@
+# Sourced by the scripts that try the package as a user would, from a new program that adds it.
+
+work=$(mktemp -d)
+trap 'rm -rf "$work"' EXIT
+
+# Only shows what a command prints if it fails.
+quietly() { "$@" > "$work/log" 2>&1 || { cat "$work/log"; return 1; }; }
+
+# Adding the package is slow, so each program starts as a copy of this one.
+package=$PWD
+(cd "$work" && quietly stet new empty tool empty)
+(cd "$work/empty" && quietly stet add "$package" text/linked)
+
+# expect_release TITLE LINE... < SOURCE
+# The program has to print just those lines, both when it's only built and when it's released.
+expect_release() (
+  echo "$1"
+  shift
+  cd "$(mktemp -d "$work/program.XXXXXX")"
+  cp -R "$work/empty/." .
+  cat > src/main.stet
+  printf '%s\n' "$@" > "$work/expected"
+
+  quietly stet build
+  tmp/main | diff "$work/expected" -
+  quietly stet release
+  out/main | diff "$work/expected" -
+)

@@ -1,0 +1,62 @@
+#!/usr/bin/env bash
+# Releases README.md's examples, and programs that each make one call.
+
+set -euo pipefail
+source test/importers/release.sh
+
+readme_example() {
+  awk -v wanted="$1" '/^```/ { inside = /stet/ && ++seen == wanted; next } inside' README.md
+}
+
+# The second example is a fragment, which uses the first one's words and links.
+revision_example() {
+  readme_example 1 | sed '/var pair/,$d'
+  readme_example 2 | sed 's/^./  &/'
+  echo "}"
+}
+
+# A program that runs these lines on a small pair.
+steps() {
+  cat <<END
+import text/linked { Cut, Link, Linked, Selection, Span }
+
+fn show(pair: Linked<Int>) {
+  links = pair.links().map(link => "{link.left}-{link.right}").join(" ")
+  Console.print("{pair.items(:left)} {pair.items(:right)} {links}")
+}
+
+fn show_range(span: Span) { Console.print("{span.start}..{span.end}") }
+
+fn main() {
+  var pair = Linked<Int>.new([1, 2], [3, 4], [Link(0, 0), Link(1, 1)])
+$(printf '  %s\n' "$@")
+}
+END
+}
+
+readme_example 1 | expect_release "the first example" "habe" "gelesen" "1..5" "read the phone book"
+
+revision_example | expect_release "the example of a revision" \
+  "I've just read the phone book" "Ich habe gelesen das Buch" "I have" "0..1" "2..3"
+
+steps 'pair.insert(:left, 1, [9])' 'show(pair)' |
+  expect_release "insert" "[1, 9, 2] [3, 4] 0-0 2-1"
+
+steps 'pair.delete(:left, Span(0, 1))' 'show(pair)' |
+  expect_release "delete" "[2] [3, 4] 0-1"
+
+steps 'for run in pair.project(:left, Span(0, 1)) { show_range(run) }' |
+  expect_release "project" "0..1"
+
+steps 'grown = pair.grow(Selection.on(:left, Span(0, 1)))' \
+  'show_range(grown.left)' 'show_range(grown.right)' |
+  expect_release "grow" "0..1" "0..1"
+
+steps 'show(pair.split_off(Cut(1, 1)))' |
+  expect_release "split at a cut" "[2] [4] 0-0"
+
+steps 'pair.revise([:move(:left, Span(0, 1), 2)])' 'show(pair)' |
+  expect_release "move" "[2, 1] [3, 4] 0-1 1-0"
+
+steps '_ = pair.delete(:left, Span(1, 3)) catch problem { Console.print("{problem}") }' 'show(pair)' |
+  expect_release "a refused call" "the left sequence has no range 1..3" "[1, 2] [3, 4] 0-0 1-1"
