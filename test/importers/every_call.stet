@@ -1,0 +1,74 @@
+// Makes every call, once for each of several types of item. test/release_every_call.sh releases it.
+
+import linked { Cut, Link, Linked, Selection, Span }
+
+// It can't be copied or compared.
+unique type Token { number: Int }
+
+type Tree = leaf(Int) | branch(List<Tree>)
+
+fn Tree.total(self) -> Int {
+  match self {
+    :leaf(number) => number
+    :branch(children) => children.sum(child => child.total())
+  }
+}
+
+type Action { run: fn(Int) -> Int }
+
+fn add(a: Int, b: Int) -> Int { a + b }
+
+fn describe<T: Owned>(pair: Linked<T>, number: fn(T) -> Int) -> Text {
+  links = pair.links().map(link => "{link.left}-{link.right}").join(" ")
+  "{pair.items(:left).map(number)} {pair.items(:right).map(number)} {links}"
+}
+
+fn ranges(spans: [Span]) -> Text { spans.map(span => "{span.start}..{span.end}").join(" ") }
+
+fn make_every_call<T: Owned>(item: fn(Int) -> T, number: fn(T) -> Int) {
+  var pair = Linked.new([item(1), item(2)], [item(3), item(4)], [Link(1, 1), Link(0, 0)])
+  Console.print("new: {describe(pair, number)}")
+  Console.print("size: {pair.size(:left)}")
+  Console.print("has_item: {pair.has_item(:left, 1)} {pair.has_item(:right, 2)}")
+  Console.print("has_link: {pair.has_link(Link(0, 0))} {pair.has_link(Link(0, 1))}")
+  Console.print("link: {pair.link(Link(0, 1))}")
+  Console.print("partners: {pair.partners(:right, 1)}")
+  Console.print("unlink: {pair.unlink(Link(0, 1))}")
+
+  if edit pair.get(:right, 1) is some(place) { place = item(5) }
+  Console.print("get: {describe(pair, number)}")
+  pair.insert(:left, 1, [item(6)])
+  Console.print("insert: {describe(pair, number)}")
+  deleted = pair.delete(:left, Span(1, 2))
+  Console.print("delete {deleted.map(number)}: {describe(pair, number)}")
+  pair.split(:right, 0, [item(7), item(8)])
+  Console.print("split: {describe(pair, number)}")
+  pair.merge(:right, Span(0, 2), item(9))
+  Console.print("merge: {describe(pair, number)}")
+  replaced = pair.replace(:left, Span(1, 2), [item(10), item(11)])
+  Console.print("replace {replaced.map(number)}: {describe(pair, number)}")
+
+  gaps = pair.cuts().map(gap => (gap.first.left, gap.first.right))
+  Console.print("cuts: {gaps}")
+  Console.print("can_cut: {pair.can_cut(Cut(1, 1))} {pair.can_cut(Cut(2, 1))}")
+  tail = pair.split_off(Cut(1, 1))
+  Console.print("split_off: {describe(pair, number)} and {describe(tail, number)}")
+  pair.append(tail)
+  Console.print("append: {describe(pair, number)}")
+
+  revision = pair.revise([:move(:left, Span(0, 1), 2), :replace(:right, Span(0, 1), [item(12)])])
+  Console.print("revise {revision.removed[1].map(number)}: {describe(pair, number)}")
+  Console.print("locate: {ranges(revision.record.locate(:left, Span(1, 3)))}")
+  _ = pair.revise([:move(:left, Span(0, 2), 1)]) catch problem { Console.print("{problem}") }
+
+  Console.print("project: {ranges(pair.project(:right, Span(1, 2)))}")
+  if pair.cover(:right, Span(1, 2)) is some(hull) { Console.print("cover: {ranges([hull])}") }
+  grown = pair.grow(Selection.on(:left, Span(0, 1)))
+  Console.print("grow: {ranges([grown.left, grown.right])}")
+}
+
+fn main() {
+  make_every_call(n => Token { number: n }, token => token.number)
+  make_every_call(n => Tree.branch([:leaf(n)]), tree => tree.total())
+  make_every_call(n => Action { run: add(n, _) }, action => action.run(0))
+}

@@ -1,0 +1,43 @@
+#!/usr/bin/env bash
+# A release checks the package's generic code again, for just the calls and types of item that its
+# program uses. So this releases a program that makes every call, with types of its own.
+
+set -euo pipefail
+source test/importers/release.sh
+
+program=test/importers/every_call.stet
+
+for call in $(sed -nE 's/^pub (inline )?fn ([A-Za-z]+\.)?([a-z_0-9]+).*/\3/p' \
+    linked.stet $(grep -l '^part of linked' *.stet)); do
+  grep -qF ".$call(" $program || { echo "$program has to call $call"; exit 1; }
+done
+
+lines=(
+  "new: [1, 2] [3, 4] 0-0 1-1"
+  "size: 2"
+  "has_item: true false"
+  "has_link: true false"
+  "link: true"
+  "partners: [0, 1]"
+  "unlink: true"
+  "get: [1, 2] [3, 5] 0-0 1-1"
+  "insert: [1, 6, 2] [3, 5] 0-0 2-1"
+  "delete [6]: [1, 2] [3, 5] 0-0 1-1"
+  "split: [1, 2] [7, 8, 5] 0-0 0-1 1-2"
+  "merge: [1, 2] [9, 5] 0-0 1-1"
+  "replace [2]: [1, 10, 11] [9, 5] 0-0 1-1 2-1"
+  "cuts: [(0, 0), (1, 1), (3, 2)]"
+  "can_cut: true false"
+  "split_off: [1] [9] 0-0 and [10, 11] [5] 0-0 1-0"
+  "append: [1, 10, 11] [9, 5] 0-0 1-1 2-1"
+  "revise [9]: [10, 1, 11] [12, 5] 0-1 1-0 2-1"
+  "locate: 0..1 2..3"
+  "change 0 has its place inside its own range"
+  "project: 0..1 2..3"
+  "cover: 0..3"
+  "grow: 0..3 0..2"
+)
+
+# Each type of item gets the same answers.
+sed 's|^import linked|import text/linked|' $program |
+  expect_release "every call" "${lines[@]}" "${lines[@]}" "${lines[@]}"
