@@ -105,7 +105,8 @@ fn Linked.cut_refusal(self, cut: Cut) -> Problem? {
 }
 
 fn Lane.split_off(edit self, at: Size, far_at: Size) -> Lane<T> {
-  require at <= @items.size, at <= @rows.size
+  require at <= @items.size
+  proved require at <= @rows.size
   proved require every row in @rows { row.is_within(Size.largest()) }
 
   items = @items.split_off(at)

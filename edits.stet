@@ -158,7 +158,7 @@ fn Lane.replace(
   span: Span,
   take items: List<T>,
 ) -> List<T> {
-  require span.fits(@rows.size), @items.size == @rows.size
+  require span.fits(@items.size), span.fits(@rows.size)
   proved require are_mirrored(@rows, far_rows)
 
   rows.splice(edit @rows, edit far_rows, span, items.size)

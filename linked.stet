@@ -8,6 +8,7 @@ part proofs/revisions
 
 must not panic
 
+import ./core/checks { impossible }
 import ./core/closure
 import ./core/gaps
 import ./core/layout { Piece, are_apart, are_end_to_end, contents, holds }
@@ -252,11 +253,20 @@ pub fn Linked.has_item(self, side: Side, at: Int) -> Bool {
 }
 
 fn Linked.check_item(self, side: Side, at: Int) fails Problem {
-  if not @has_item(side, at) { fail :no_such_item(side, at) }
+  if not (0 <= at < @row_count(side)) { fail :no_such_item(side, at) }
 }
 
 fn Linked.check_range(self, side: Side, span: Span) fails Problem {
-  if not span.fits(@size(side)) { fail :no_such_range(side, span) }
+  if not span.fits(@row_count(side)) { fail :no_such_range(side, span) }
+}
+
+// The side's size, for code that goes on to index its rows. core/checks.stet says why it's tested.
+fn Linked.row_count(self, side: Side) -> Size {
+  claim result == @lane(side).rows.size, result == @lane(side).items.size
+
+  lane = @lane(side)
+  if lane.rows.size != lane.items.size { impossible("an item has no row") }
+  lane.rows.size
 }
 
 fn Linked.lane(self, side: Side) -> read Lane<T> {

@@ -1,5 +1,6 @@
 // Builds a revised sequence from its pieces.
 
+import ./checks { impossible }
 import ./places { Span, any_has }
 
 // A part of a revised sequence, which stands for the old items in `origin`. It's what one change
@@ -90,7 +91,11 @@ pub fn assemble<T: Owned>(
     }
 
     var bundle = take_out(edit slots, piece.origin)
-    if piece.change is some(number) { swap(edit bundle, edit bundles[number]) }
+    if piece.change is some(number) {
+      edit traded = bundles.get(number) else impossible("a change has no bundle")
+      swap(edit bundle, edit traded)
+    }
+
     start = items.size
     items.append(bundle)
     targets.push(Span(start, items.size))
@@ -119,7 +124,8 @@ fn take_out<T: Owned>(edit slots: [T?], span: Span) -> List<T> {
       span.start <= other < at or identical(slot, (old slots)[other])
     }
 
-    taken.push(slots[at].take() else panic("no item is in two pieces"))
+    edit slot = slots.get(at) else impossible("a piece is outside the items")
+    taken.push(slot.take() else impossible("an item is in two pieces"))
   }
 
   taken

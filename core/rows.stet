@@ -157,7 +157,7 @@ pub fn reach(rows: [Partners], span: Span) -> Span {
 
 // Returns the two ends of a link from `at` or later to before `far_at`, if there is one.
 pub fn link_back(rows: [Partners], at: Int, far_at: Int) -> (Int, Int)? {
-  require 0 <= at <= rows.size
+  proved require 0 <= at <= rows.size
   claim if result is some((near, far)) { joins(rows, near, far) and near >= at and far < far_at }
   claim if result is none {
     every near: Int, far: Int {
@@ -174,7 +174,7 @@ pub fn link_back(rows: [Partners], at: Int, far_at: Int) -> (Int, Int)? {
 
 // Removes the rows from `at` on, and returns them with their partners counted from `far_at`.
 pub fn split_off(edit rows: List<Partners>, at: Size, far_at: Size) -> List<Partners> {
-  require at <= rows.size
+  proved require at <= rows.size
   proved require every row in rows { row.is_within(Size.largest()) }
   claim rows.size == at, result.size == old rows.size - at
   claim every near: Int, far: Int {
