@@ -1,5 +1,5 @@
 #!/usr/bin/env bash
-# Releases README.md's examples, and programs that each make one call.
+# Releases README.md's examples, programs that each make one call, and one with a proof of its own.
 
 set -euo pipefail
 source test/importers/release.sh
@@ -60,3 +60,25 @@ steps 'pair.revise([:move(:left, Span(0, 1), 2)])' 'show(pair)' |
 
 steps '_ = pair.delete(:left, Span(1, 3)) catch problem { Console.print("{problem}") }' 'show(pair)' |
   expect_release "a refused call" "the left sequence has no range 1..3" "[1, 2] [3, 4] 0-0 1-1"
+
+expect_release "a program's own proof that it never panics" "0..1" <<'END'
+must only panic explicitly
+
+import text/linked { Cut, Link, Linked, Selection, Span }
+
+pub fn rework(edit pair: Linked<Text>, span: Span, cut: Cut) -> Selection {
+  claim never panics
+
+  pair.replace(:left, span, ["new"])
+  pair.revise([:move(:left, span, 0)])
+  tail = pair.split_off(cut)
+  pair.append(tail)
+  pair.grow(Selection.on(:left, span))
+}
+
+fn main() {
+  var pair = Linked<Text>.new(["old"], ["alt"], [Link(0, 0)])
+  grown = rework(edit pair, Span(0, 1), Cut(0, 0))
+  Console.print("{grown.right.start}..{grown.right.end}")
+}
+END
