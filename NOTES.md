@@ -16,6 +16,10 @@ None.
 8. After a revision, two items are linked just when the old items that they stand for had a link
    between them. Moving never loses or adds an item or a link.
 9. A revision's record says exactly where each old item went, whatever is done to the pair later.
+10. No call panics, and the package declares that to the programs that import it.
+11. A program can be released with the package as it comes, whichever calls it makes and whatever
+    its type of item, and gets the same answers as when it's only built. So no guard in a generic
+    function may need the claims to prove it (core/checks.stet).
 
 ## Other rules
 - A cut keeps the two starts together and the two ends together, so two halves that have swapped

@@ -30,8 +30,6 @@ fn main() {
 ```
 demo/main.stet is a longer example. Build it with `stet build demo/main.stet -o tmp/demo`.
 
-A program that adds this package can be built and proved, but `stet release` of it fails. That step holds the package to its `must not panic` line, and rejects the guards that are proved from its claims. Moving that line from linked.stet to proved.stet lets the release through.
-
 ## Calls
 A `Linked<T>` has a `:left` and a `:right` side, both with items of type `T`. If your two sides hold different things, make `T` a variant. Positions count from 0, and `Span(start, end)` leaves out `end`. A call that's given a position or range that doesn't exist fails with a `Problem` that names it, or in a revision its change, and changes nothing.
 
@@ -113,6 +111,12 @@ So on a long pair:
 
 A call that takes out most of a sequence frees its memory, so it's cheap to keep small pieces of a long pair. A pair that shrinks a little at a time keeps its spare room, as a list does.
 
+## Releasing your program
+A program that adds the package can be released with any of its calls and its own type of item, and needn't trust the package or grant it anything. The package declares `must not panic`, and `stet add` proves that.
+- Your release still keeps some of the package's checks at run time, and its report counts them as places where a package can panic. They're proved here never to fail.
+- To rely on the promise in your own proofs, write `claim never panics` in your function that calls the package. Stet then proves it for your type of item.
+- `must only panic explicitly` works in your files too. But your own `must not panic` is refused for most calls, since that line counts the checks that remain.
+
 ## What's proved
 - A link never points at an item that isn't there, and it's the same from both sides.
 - Making a pair, linking, unlinking and each of the five edits leave exactly the items and links that the table says, and every other link stays with its items.
@@ -131,10 +135,11 @@ A call that takes out most of a sequence frees its memory, so it's cheap to keep
 - A `Problem` gives the true reason. It names a position, range or cut that was given and doesn't exist, or a link that exists and that the cut would break. For a revision, it names a change that has that fault, or two that have that clash. If there are several, the claims don't say which.
 - No call panics, though memory can run out.
 
-The proofs are checked for items of type Int. Apart from `==`, the code never looks inside an item.
+The proofs are checked for items of type Int, and each call's own claims also for the three types in test/importers/every_call.stet. Apart from `==`, the code never looks inside an item.
 
 ## What's only tested
 - The wording of problems.
+- That a program which adds the package can be released, and then gets the same answers as when it's only built. test/release_examples.sh tries this page's examples. test/release_every_call.sh tries every call, with items that can't be copied, are recursive or hold a function.
 - Speed. test/large.stet runs the calls on a million items a side, and fails if a check takes 10 s of CPU time, where each should take well under one. That catches one of those checks becoming quadratic, but not a few times slower. It doesn't time the slow uses that are described above. The times above were measured, and nothing checks them.
 - Memory. test/memory.stet makes small pairs from long ones by each call that can, and fails if they or a revision's record hold on to the long ones' memory.
 
