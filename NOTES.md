@@ -1,7 +1,10 @@
 # Notes
 
 ## Open questions about the spec
-None.
+1. What should `cut_into_pieces` do when linked items that no cut divides are more than the limit,
+   as "read the book" is with a limit of 2? The ticket doesn't say. Any answer would have a piece
+   over the limit (rule 12) or lose a link (rule 2), so for now the whole call is refused. Its
+   problem names the first such block and the limit, so the caller can unlink it or raise the limit.
 
 ## Rules that must always hold
 1. A link never points at an item that isn't there, and it looks the same from both sides.
@@ -20,6 +23,9 @@ None.
 11. A program can be released with the package as it comes, whichever calls it makes and whatever
     its type of item, and gets the same answers as when it's only built. So no guard in a generic
     function may need the claims to prove it (core/checks.stet).
+12. When a pair is cut into pieces, no piece has more items on either side than the limit.
+13. Every item is in exactly one piece, with all of its links, and both sides keep their order.
+14. No other choice among the offered cuts would fit the limit in fewer pieces.
 
 ## Other rules
 - A cut keeps the two starts together and the two ends together, so two halves that have swapped
