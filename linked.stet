@@ -3,13 +3,14 @@
 
 pub module
 
-part edits, changes, revisions, revision_rules, record, projection, growth, cuts
+part edits, changes, revisions, revision_rules, record, projection, growth, cuts, pieces
 part proofs/revisions
 
 must not panic
 
 import ./core/checks { impossible }
 import ./core/closure
+import ./core/fitting
 import ./core/gaps
 import ./core/layout { Piece, are_apart, are_end_to_end, contents, holds }
 import ./core/lineage { Lineage }
@@ -37,6 +38,8 @@ pub type Problem =
   | breaks_link(Link)
   | bad_change(Int, Fault)          // A change is named by its position in the revision's list.
   | changes_clash(Int, Int, Clash)  // The earlier of the two comes first.
+  | limit_below_one(Int)
+  | block_over_limit(Selection, Int)  // No cut divides the block, and a side of it is too long.
 
 Problem is Shown {
   fn text(self) -> Text {
@@ -49,6 +52,10 @@ Problem is Shown {
       :breaks_link(link) => "the cut would break the link from {link.left} to {link.right}"
       :bad_change(number, fault) => "change {number} {fault.wording}"
       :changes_clash(first, second, clash) => "changes {first} and {second} clash: {clash.wording}"
+      :limit_below_one(limit) => "the limit of {limit} is below 1"
+      :block_over_limit(Selection { left, right }, limit) =>
+        "the block at {left.start}..{left.end} and {right.start}..{right.end} is over the limit of "
+          + "{limit}, and can't be cut without breaking a link"
     }
   }
 }

@@ -15,7 +15,11 @@ test message {
   :bad_change(0, :moves_nothing)      => "change 0 moves nothing"
   :bad_change(0, :moves_into_itself)  => "change 0 has its place inside its own range"
   :changes_clash(1, 2, :both_replace) => "changes 1 and 2 clash: they replace the same item"
+  :limit_below_one(-1)                => "the limit of -1 is below 1"
 }
+
+expect message(:block_over_limit(Selection { left: Span(1, 2), right: Span(3, 8) }, 4))
+  == "the block at 1..2 and 3..8 is over the limit of 4, and can't be cut without breaking a link"
 
 // The sides differ in size, so a call that checks the wrong one is caught too.
 fn uneven() -> Linked<Text> { Linked.new(words("a b c d"), words("x y"), links("0-1 3-0")) }

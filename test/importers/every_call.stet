@@ -65,6 +65,11 @@ fn make_every_call<T: Owned>(item: fn(Int) -> T, number: fn(T) -> Int) {
   if pair.cover(:right, Span(1, 2)) is some(hull) { Console.print("cover: {ranges([hull])}") }
   grown = pair.grow(Selection.on(:left, Span(0, 1)))
   Console.print("grow: {ranges([grown.left, grown.right])}")
+
+  _ = pair.cut_into_pieces(2) catch problem { Console.print("{problem}") }
+  pair.unlink(Link(0, 1))
+  pieces = pair.cut_into_pieces(2).map(piece => describe(piece, number))
+  Console.print("cut_into_pieces: {pieces.join(" and ")} leave {pair.size(:left)}")
 }
 
 fn main() {
