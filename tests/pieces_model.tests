@@ -1,0 +1,84 @@
+// Compares cutting into pieces with a slow model, which is written from the ticket's words.
+
+import linked { Cut, Linked }
+import ./model { Model, Sketch }
+
+// Every cut that breaks no link, in order of its left position and then its right.
+fn safe_cuts(model: Model) -> List<Cut> {
+  ties = model.links()
+  var cuts = List<Cut>()
+  for left in 0..=model.left.size {
+    for right in 0..=model.right.size {
+      if ties.all(link => (link.left < left) == (link.right < right)) {
+        cuts.push(Cut(left, right))
+      }
+    }
+  }
+
+  cuts
+}
+
+fn fits(start: Cut, end: Cut, limit: Int) -> Bool {
+  0 <= end.left - start.left <= limit and 0 <= end.right - start.right <= limit
+}
+
+// Tries every choice of cuts, and returns none if no choice fits.
+fn fewest_pieces(model: Model, limit: Int) -> Int? {
+  cuts = safe_cuts(model)
+  var reached: List<Cut> = [Cut(0, 0)]
+  for count in 0..cuts.size {
+    if reached.has(Cut(model.left.size, model.right.size)) { return count }
+    reached = cuts.filter(end => reached.any(start => fits(start, end, limit)))
+  }
+
+  none
+}
+
+fn piece_between(model: Model, start: Cut, end: Cut) -> Linked<Int> {
+  left = copy model.left[start.left..end.left]
+  right = copy model.right[start.right..end.right]
+  ties = model.ties.filter(tie => left.has(tie.0) or right.has(tie.1))
+  Model { ..model, left, right, ties }.pair()
+}
+
+// Returns the pieces that can be filled from the front, and where the last one ends.
+fn fill(model: Model, limit: Int) -> (List<Linked<Int>>, Cut) {
+  cuts = safe_cuts(model)
+  var pieces = List<Linked<Int>>(), start = Cut(0, 0)
+  while cuts.filter(cut => cut != start and fits(start, cut, limit)).last() is some(end) {
+    pieces.push(piece_between(model, start, end))
+    start = end
+  }
+
+  (pieces, start)
+}
+
+fn compare(model: Model, limit: Int) {
+  var pair = model.pair()
+  (expected, stop) = fill(model, limit)
+  if fewest_pieces(model, limit) is some(count) {
+    expect pair.cut_into_pieces(limit) == expected
+    expect expected.size == count
+    expect pair == Linked<Int>.new([], [], [])
+  } else {
+    next = safe_cuts(model).first_where(cut => cut.left > stop.left and cut.right > stop.right)
+    expect pair.cut_into_pieces(limit) fails :block_over_limit(block, named)
+      and named == limit
+      and Cut(block.left.start, block.right.start) == stop
+      and Cut(block.left.end, block.right.end) == next
+    expect pair == model.pair()
+  }
+}
+
+test "the pieces are the model's and the fewest, or else no choice fits" (sketch: Sketch) {
+  for limit in [1, 2, 3, 4, 5, 6, 7, Int.max_value()] { compare(sketch.model(), limit) }
+}
+
+// Scattered links tie most of a pair together, so these are joined to make many blocks.
+test "so are those of several pairs that were joined" (parts: [Sketch; 3]) {
+  var pair = Linked<Int>.new([], [], [])
+  for sketch in parts { pair.append(sketch.model().pair()) }
+  var model = Model(pair.size(:left), pair.size(:right))
+  for link in pair.links() { model.link(link) }
+  for limit in [2, 5, 7, 9] { compare(model, limit) }
+}
