@@ -225,6 +225,45 @@ fn check_revised_star() {
   })
 }
 
+fn check_pieces() {
+  original = word_for_word(size)
+  for limit in [20, 1, size] {
+    check("cut into pieces of {limit}", () => {
+      var pair = copy original
+      pieces = pair.cut_into_pieces(limit)
+      links = List.filled_by(limit, at => Link(at, at))
+      for number, piece in pieces {
+        items = List.filled_by(limit, at => number * limit + at)
+        if Side.all.any(side => piece.items(side) != items) or piece.links() != links {
+          return false
+        }
+      }
+
+      pieces.size == size / limit and pair == word_for_word(0)
+    })
+  }
+
+  // All of these pieces end in the same gap.
+  check("cut into pieces with no links", () => {
+    var pair = Linked.new(numbers(), [0], [])
+    pieces = pair.cut_into_pieces(1)
+    pieces.size == size and pieces[size - 1] == Linked.new([size - 1], [], [])
+  })
+
+  check("refuse to cut into pieces, for the last block", () => {
+    var pair = copy original
+    pair.link(Link(size - 2, size - 1))
+    last = Span(size - 2, size)
+    _ = pair.cut_into_pieces(1) catch problem {
+      pair.unlink(Link(size - 2, size - 1))
+      return problem == :block_over_limit(Selection { left: last, right: last }, 1)
+        and pair == original
+    }
+
+    false
+  })
+}
+
 fn main() {
   check_swaps()
   check_chain()
@@ -232,4 +271,5 @@ fn main() {
   check_unlinked()
   check_revisions()
   check_revised_star()
+  check_pieces()
 }

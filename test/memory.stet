@@ -46,7 +46,7 @@ const short = 10
 type Shape = word_for_word | hub_on_left | hub_on_right
 
 // Each call that can take many items out of a pair.
-type Call = split_off | delete | merge | replace | revise
+type Call = split_off | delete | merge | replace | revise | cut_into_pieces
 
 // Which few items of a long sequence are left.
 type Kept = first | last
@@ -73,6 +73,10 @@ fn excerpt(take pair: Linked<Int>, call: Call, kept: Kept) -> Linked<Int> {
         tail = pair.split_off(Cut(at, at))
         return if kept == :first { pair } else { tail }
       }
+      :cut_into_pieces => {
+        var pieces = pair.cut_into_pieces(short)
+        return pieces.remove(if kept == :first { 0 } else { pieces.size - 1 })
+      }
     }
   }
 
@@ -86,6 +90,20 @@ fn excerpts_fit(shape: Shape, call: Call, kept: Kept) -> Bool {
   fits("keep the {kept} items by {call}, {shape}", 4, () => {
     excerpts = List.filled_by(200, _ => excerpt(copy original, call, kept))
     excerpts.all(pair => short <= pair.links().size < 2 * short)
+  })
+}
+
+// Nor does a pair that was emptied into pieces hold on to anything.
+fn emptied_pairs_fit() -> Bool {
+  original = word_for_word(long)
+  fits("keep the pairs that were cut into pieces", 4, () => {
+    emptied = List.filled_by(200, _ => {
+      var pair = copy original
+      _ = pair.cut_into_pieces(short)
+      pair
+    })
+
+    emptied.all(pair => pair == word_for_word(0))
   })
 }
 
@@ -107,10 +125,12 @@ fn records_fit() -> Bool {
 
 fn main() -> u8 {
   var passed = sentences_fit()
+  if not emptied_pairs_fit() { passed = false }
   if not records_fit() { passed = false }
   for shape in Shape.all {
     for call in Call.all {
-      if call == :split_off and shape != :word_for_word { continue }  // A hub can't be cut.
+      // A hub can't be cut.
+      if call is :split_off | :cut_into_pieces and shape != :word_for_word { continue }
       for kept in Kept.all {
         if not excerpts_fit(shape, call, kept) { passed = false }
       }
