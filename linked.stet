@@ -4,13 +4,13 @@
 pub module
 
 part edits, changes, revisions, revision_rules, record, projection, growth, cuts, pieces
-part proofs/revisions
+part proofs/revisions, proofs/pieces
 
 must not panic
 
 import ./core/checks { impossible }
 import ./core/closure
-import ./core/fitting
+import ./core/fitting { fits }
 import ./core/gaps
 import ./core/layout { Piece, are_apart, are_end_to_end, contents, holds }
 import ./core/lineage { Lineage }

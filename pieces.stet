@@ -6,15 +6,125 @@ part of linked
 // order. Each ends at the furthest cut that fits. No link is ever broken, so the call is refused if
 // a block that can't be divided is over the limit.
 pub fn Linked.cut_into_pieces(edit self, limit: Int) -> List<Linked<T>> fails Problem {
+  spec before = old self
+  claim succeeds == (limit >= 1 and any way: List<Cut> { before.is_way_to_fit(way, limit) })
+  claim if fails problem { before.is_reason_not_to_fit(problem, limit) }
+  claim if fails { identical(self, before) }
+  claim if succeeds { @size(:left) == 0 and @size(:right) == 0 }
+  claim if succeeds {
+    any way: List<Cut> {
+      before.is_way_to_fit(way, limit)
+        and before.is_filled_from_front(way, limit)
+        and before.is_cut_into(result, way)
+    }
+  }
+
+  claim if succeeds {
+    every piece in result {
+      piece.size(:left) <= limit
+        and piece.size(:right) <= limit
+        and piece.size(:left) + piece.size(:right) > 0
+    }
+  }
+
+  claim if succeeds {
+    every way: List<Cut> {
+      if before.is_way_to_fit(way, limit) { result.size <= way.size - 1 }
+    }
+  }
+
   if limit < 1 { fail :limit_below_one(limit) }
-  bounds = fitting.bounds(@cuts(), limit) catch oversized {
+  offered = @cuts()
+  proof gaps_reach_both_ends(self, offered)
+  bounds = fitting.bounds(offered, limit) catch oversized {
+    proof nothing_fits_past(self, oversized.block, limit)
     fail :block_over_limit(oversized.block, limit)
   }
+
+  proof filling_takes_fewest(self, offered, bounds, limit)
+  @split_at(bounds)
+}
+
+fn Linked.split_at(edit self, bounds: [Cut]) -> List<Linked<T>> fails Problem {
+  spec before = old self
+  proved require @is_way_to_cut(bounds)
+  claim succeeds
+  claim @size(:left) == 0, @size(:right) == 0
+  claim if succeeds { before.is_cut_into(result, bounds) }
 
   // From the back, each item moves once. The first piece is split off too, so that it doesn't
   // inherit the long pair's memory.
   var pieces = List<Linked<T>>()
-  for at in reverse 0..bounds.size - 1 { pieces.push(@split_off(bounds[at])) }
+  for at in reverse 0..bounds.size - 1 {
+    invariant @is_part_of(before, Cut(0, 0), bounds[at]), pieces.size == bounds.size - 1 - at
+    invariant every k, piece in pieces {
+      piece.is_part_of(before, bounds[bounds.size - 2 - k], bounds[bounds.size - 1 - k])
+    }
+
+    pieces.push(@split_off(bounds[at]))
+  }
+
   pieces.reverse()
   pieces
+}
+
+// The cuts go in order from the pair's start to its end, and none breaks a link.
+pub spec fn Linked.is_way_to_cut(self, way: [Cut]) -> Bool {
+  way.size > 0
+    and way[0] == Cut(0, 0)
+    and way[way.size - 1] == Cut(@size(:left), @size(:right))
+    and (every cut in way { @breaks_nothing(cut) })
+    and every k in 1..way.size { way[k - 1].is_at_or_before(way[k]) }
+}
+
+pub spec fn Linked.is_way_to_fit(self, way: [Cut], limit: Int) -> Bool {
+  @is_way_to_cut(way) and every k in 1..way.size { fits(way[k - 1], way[k], limit) }
+}
+
+// No piece could have gone further on either side, and still fit.
+pub spec fn Linked.is_filled_from_front(self, way: [Cut], limit: Int) -> Bool {
+  every k in 1..way.size {
+    every cut: Cut {
+      if @breaks_nothing(cut) and fits(way[k - 1], cut, limit) { cut.is_at_or_before(way[k]) }
+    }
+  }
+}
+
+// Each piece is what lies between two neighboring cuts.
+pub spec fn Linked.is_cut_into(self, pieces: [Linked<T>], way: [Cut]) -> Bool {
+  pieces.size == way.size - 1
+    and every k, piece in pieces { piece.is_part_of(self, way[k], way[k + 1]) }
+}
+
+// Whether this has just the items of `whole` between two cuts, and all of their links.
+pub spec fn Linked.is_part_of(self, whole: Linked<T>, start: Cut, end: Cut) -> Bool {
+  holds(whole.items(:left), Span(start.left, end.left), @items(:left))
+    and holds(whole.items(:right), Span(start.right, end.right), @items(:right))
+    and every left: Int, right: Int {
+      @joins(:left, left, right)
+        == (0 <= left < @size(:left) and whole.joins(:left, start.left + left, start.right + right))
+    }
+}
+
+// A limit below 1 is named. For any other, the problem also names a block that's over it.
+pub spec fn Linked.is_reason_not_to_fit(self, problem: Problem, limit: Int) -> Bool {
+  if limit < 1 {
+    problem == :limit_below_one(limit)
+  } else {
+    problem is :block_over_limit(block, named) and named == limit and @is_block_over(block, limit)
+  }
+}
+
+// The pair can be cut at both ends of the block and nowhere inside it, and a side is over the
+// limit.
+pub spec fn Linked.is_block_over(self, block: Selection, limit: Int) -> Bool {
+  start = Cut(block.left.start, block.right.start)
+  end = Cut(block.left.end, block.right.end)
+  @breaks_nothing(start)
+    and @breaks_nothing(end)
+    and start.is_at_or_before(end)
+    and (end.left - start.left > limit or end.right - start.right > limit)
+    and every cut: Cut {
+      if @breaks_nothing(cut) { cut.is_at_or_before(start) or end.is_at_or_before(cut) }
+    }
 }

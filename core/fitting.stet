@@ -1,6 +1,6 @@
 // Chooses where to cut a pair, so that each piece fits a limit.
 
-import ./places { Cut, Gap, Selection, Span }
+import ./places { Cut, Gap, Selection, Span, are_in_order }
 
 // What lies between two neighboring gaps can't be divided, and this one is over the limit.
 pub data Oversized { block: Selection }
@@ -8,11 +8,36 @@ pub data Oversized { block: Selection }
 // Returns the bounds of the pieces, from the cut before everything to the cut after everything.
 // `gaps` has all the cuts on offer.
 pub fn bounds(gaps: [Gap], limit: Int) -> List<Cut> fails Oversized {
+  proved require limit >= 1, are_in_order(gaps), gaps.size > 0, gaps[0].first == Cut(0, 0)
+  claim if succeeds {
+    result.size > 0
+      and result[0] == Cut(0, 0)
+      and result[result.size - 1] == gaps[gaps.size - 1].last
+      and every k in 1..result.size { is_furthest(gaps, result[k - 1], result[k], limit) }
+  }
+
+  claim if fails oversized {
+    any at in 1..gaps.size {
+      oversized.block.left == Span(gaps[at - 1].last.left, gaps[at].first.left)
+        and oversized.block.right == Span(gaps[at - 1].last.right, gaps[at].first.right)
+        and not fits(gaps[at - 1].last, gaps[at].first, limit)
+    }
+  }
+
   end = gaps[gaps.size - 1].last
   var start = Cut(0, 0), at = 0  // The next piece starts in the gap at `at`.
   var chosen: List<Cut> = [start]
   while start != end {
-    while at + 1 < gaps.size and is_in_reach(start, gaps[at + 1].first, limit) { at += 1 }
+    decreases (end.left - start.left) + (end.right - start.right)
+    invariant 0 <= at < gaps.size, gaps[at].has(start)
+    invariant chosen.size > 0, chosen[0] == Cut(0, 0), chosen[chosen.size - 1] == start
+    invariant every k in 1..chosen.size { is_furthest(gaps, chosen[k - 1], chosen[k], limit) }
+
+    while at + 1 < gaps.size and is_in_reach(start, gaps[at + 1].first, limit) {
+      invariant 0 <= at < gaps.size, gaps[at].has(start) or fits(start, gaps[at].first, limit)
+
+      at += 1
+    }
 
     // The limit may be the largest Int, so it's never added to a position.
     last = gaps[at].last
@@ -34,6 +59,27 @@ pub fn bounds(gaps: [Gap], limit: Int) -> List<Cut> fails Oversized {
   chosen
 }
 
+// Whether there's a piece from `start` to `end`, with at most `limit` items on each side.
+pub spec fn fits(start: Cut, end: Cut, limit: Int) -> Bool {
+  0 <= end.left - start.left <= limit and 0 <= end.right - start.right <= limit
+}
+
+// The piece fits and isn't empty, it ends at a cut on offer, and no other that fits goes further.
+pub spec fn is_furthest(gaps: [Gap], start: Cut, end: Cut, limit: Int) -> Bool {
+  fits(start, end, limit)
+    and end != start
+    and (any gap in gaps { gap.has(end) })
+    and every gap in gaps {
+      every cut: Cut {
+        if gap.has(cut) and cut.left - start.left <= limit and cut.right - start.right <= limit {
+          cut.is_at_or_before(end)
+        }
+      }
+    }
+}
+
 fn is_in_reach(start: Cut, end: Cut, limit: Int) -> Bool {
+  proved require Cut(0, 0).is_at_or_before(start), start.is_at_or_before(end)
+
   end.left - start.left <= limit and end.right - start.right <= limit
 }

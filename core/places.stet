@@ -151,6 +151,10 @@ pub fn Cut.new(left: Int, right: Int) -> Cut {
   Cut { left, right }
 }
 
+pub spec fn Cut.is_at_or_before(self, other: Cut) -> Bool {
+  @left <= other.left and @right <= other.right
+}
+
 // A place where both sequences can be cut. Items without links can go on either side of a cut, so
 // it runs from a `first` cut to a `last`, and each sequence can be cut anywhere between them.
 pub data Gap { first: Cut, last: Cut }

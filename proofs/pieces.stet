@@ -1,0 +1,76 @@
+// Lemmas for the claims about cutting into pieces.
+
+part of linked
+
+spec fn Linked.offers(self, offered: [Gap]) -> Bool {
+  are_in_order(offered) and every cut: Cut {
+    @breaks_nothing(cut) == any gap in offered { gap.has(cut) }
+  }
+}
+
+proof fn gaps_reach_both_ends<T: Owned>(pair: Linked<T>, offered: [Gap]) {
+  require pair.offers(offered)
+  claim offered.size > 0, offered[0].first == Cut(0, 0)
+  claim offered[offered.size - 1].last == Cut(pair.size(:left), pair.size(:right))
+
+  prove pair.breaks_nothing(Cut(0, 0))
+  prove pair.breaks_nothing(Cut(pair.size(:left), pair.size(:right)))
+  prove pair.breaks_nothing(offered[0].first)
+  prove pair.breaks_nothing(offered[offered.size - 1].last)
+}
+
+proof fn nothing_fits_past<T: Owned>(pair: Linked<T>, block: Selection, limit: Int) {
+  require pair.is_block_over(block, limit), limit >= 1
+  claim every way: List<Cut> { not pair.is_way_to_fit(way, limit) } by {
+    if pair.is_way_to_fit(way, limit) { stays_before(pair, block, limit, way, way.size - 1) }
+  }
+}
+
+proof fn stays_before<T: Owned>(pair: Linked<T>, block: Selection, limit: Int, way: [Cut], k: Int) {
+  require pair.is_block_over(block, limit), pair.is_way_to_fit(way, limit), 0 <= k < way.size
+  claim way[k].is_at_or_before(Cut(block.left.start, block.right.start))
+
+  if k > 0 { stays_before(pair, block, limit, way, k - 1) }
+}
+
+proof fn filling_takes_fewest<T: Owned>(
+  pair: Linked<T>,
+  offered: [Gap],
+  bounds: [Cut],
+  limit: Int,
+) {
+  require pair.offers(offered), bounds.size > 0, bounds[0] == Cut(0, 0)
+  require every k in 1..bounds.size {
+    fitting.is_furthest(offered, bounds[k - 1], bounds[k], limit)
+  }
+
+  claim every way: List<Cut> {
+    if pair.is_way_to_fit(way, limit) { bounds.size <= way.size }
+  } by {
+    if pair.is_way_to_fit(way, limit) and way.size < bounds.size {
+      stays_ahead(pair, offered, bounds, limit, way, way.size - 1)
+      prove fitting.is_furthest(offered, bounds[way.size - 1], bounds[way.size], limit)
+      prove pair.breaks_nothing(bounds[way.size])
+    }
+  }
+}
+
+// After the same number of pieces, no other way has got further.
+proof fn stays_ahead<T: Owned>(
+  pair: Linked<T>,
+  offered: [Gap],
+  bounds: [Cut],
+  limit: Int,
+  way: [Cut],
+  k: Int,
+) {
+  require pair.offers(offered), pair.is_way_to_fit(way, limit), 0 <= k < min(way.size, bounds.size)
+  require bounds[0] == Cut(0, 0)
+  require every j in 1..bounds.size {
+    fitting.is_furthest(offered, bounds[j - 1], bounds[j], limit)
+  }
+
+  claim way[k].is_at_or_before(bounds[k])
+
+  if k > 0 { stays_ahead(pair, offered, bounds, limit, way, k - 1) }
+}
