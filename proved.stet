@@ -16,6 +16,25 @@ pub fn split_and_rejoin(edit pair: Linked<Int>, cut: Cut) {
   proof linked.equality_is_by_content(pair, before)
 }
 
+// Cutting into pieces never loses or adds an item or a link: rejoining them gives the same pair.
+pub fn cut_and_rejoin(edit pair: Linked<Int>, limit: Int) {
+  spec before = old pair
+  claim pair == before
+
+  pieces = pair.cut_into_pieces(limit)
+  for done, piece in pieces {
+    invariant every way: List<Cut> {
+      if before.is_way_to_cut(way) and before.is_cut_into(pieces, way) {
+        pair.is_part_of(before, Cut(0, 0), way[done])
+      }
+    }
+
+    pair.append(copy piece)
+  }
+
+  proof linked.equality_is_by_content(pair, before)
+}
+
 // `get` returns the item that's at that position of that side, and none if there isn't one. A
 // function that lends out a place can't have claims of its own, so they're here.
 pub proof fn get_reads_its_side(pair: Linked<Int>, side: Side, at: Int) {
