@@ -29,6 +29,8 @@ pub fn bounds(gaps: [Gap], limit: Int) -> List<Cut> fails Oversized {
   var chosen: List<Cut> = [start]
   while start != end {
     decreases (end.left - start.left) + (end.right - start.right)
+
+    // The gaps are only passed once, since each piece starts where the last one ended.
     invariant 0 <= at < gaps.size, gaps[at].has(start)
     invariant chosen.size > 0, chosen[0] == Cut(0, 0), chosen[chosen.size - 1] == start
     invariant every k in 1..chosen.size { is_furthest(gaps, chosen[k - 1], chosen[k], limit) }

@@ -12,11 +12,6 @@ proof fn gaps_reach_both_ends<T: Owned>(pair: Linked<T>, offered: [Gap]) {
   require pair.offers(offered)
   claim offered.size > 0, offered[0].first == Cut(0, 0)
   claim offered[offered.size - 1].last == Cut(pair.size(:left), pair.size(:right))
-
-  prove pair.breaks_nothing(Cut(0, 0))
-  prove pair.breaks_nothing(Cut(pair.size(:left), pair.size(:right)))
-  prove pair.breaks_nothing(offered[0].first)
-  prove pair.breaks_nothing(offered[offered.size - 1].last)
 }
 
 proof fn nothing_fits_past<T: Owned>(pair: Linked<T>, block: Selection, limit: Int) {
@@ -49,8 +44,6 @@ proof fn filling_takes_fewest<T: Owned>(
   } by {
     if pair.is_way_to_fit(way, limit) and way.size < bounds.size {
       stays_ahead(pair, offered, bounds, limit, way, way.size - 1)
-      prove fitting.is_furthest(offered, bounds[way.size - 1], bounds[way.size], limit)
-      prove pair.breaks_nothing(bounds[way.size])
     }
   }
 }
