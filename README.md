@@ -53,6 +53,7 @@ A `Linked<T>` has a `:left` and a `:right` side, both with items of type `T`. If
 | `can_cut(cut)` | Says whether one cut is among those. |
 | `split_off(cut)` | Keeps what's before the cut and returns the rest, or fails and names a link that would break. |
 | `append(tail)` | Joins another pair to the end. |
+| `cut_into_pieces(limit)` | Empties the pair into pieces with at most `limit` items on each side. See Pieces, below. |
 
 `Cut(left, right)` counts the items before it on each side. Unlinked items can go on either side of a cut, so `cuts()` returns each place as a `Gap` with a `first` and a `last` cut, and each sequence can be cut anywhere between the two.
 
@@ -99,14 +100,33 @@ The whole revision is refused with `:bad_change(number, fault)` or `:changes_cla
 | `:inserts_in_replaced` | An insertion, even of nothing, is strictly inside a replaced range. |
 | `:moves_into_replaced`, `:moves_into_moved` | A move's place is strictly inside another change's range. |
 
+## Pieces
+When only so many items fit in a request, a subtitle or a page, `cut_into_pieces(limit)` returns the pair as a list of pieces, in order, with at most that many items on each side.
+
+```stet
+var pair = Linked.new(english, german, links)
+for piece in pair.cut_into_pieces(4) {
+  // "I have / Ich habe", and then "read the book / das Buch gelesen"
+  Console.print("{piece.items(:left).join(" ")} / {piece.items(:right).join(" ")}")
+}
+```
+Pieces are filled from the front. Each ends at the furthest cut on offer that keeps both of its sides within the limit, so unlinked items go in the earlier piece as far as they fit, and no other choice of cuts would make fewer pieces. A piece is an ordinary pair, whose positions start from 0. It may have no items on one side, but never on both, so an empty pair gives no pieces. The items move into the pieces, and the pair is left empty and can be used again.
+
+| Problem | What's wrong |
+|-|-|
+| `:limit_below_one(limit)` | The limit is below 1. That's refused even for an empty pair. There's no upper bound. |
+| `:block_over_limit(block, limit)` | Links tie more items together than fit, as with "read the book" and a limit of 2. `block` is a `Selection` of the first such stretch, which no cut divides. Raise the limit, or unlink some of it, and call again. |
+
 ## Speed and memory
 `project`, `cover` and `grow` only visit the items that they select, and their links. `can_cut`, `split_off` and `append` take time in proportion to the tail, and `cuts` visits each item twice. An edit renumbers the links that come after it, so with a million items a side it takes about 30 ms at the start, and under a microsecond at the end unless links reach far back from there. `link` and `unlink` take time in proportion to the links that their two items have.
 
 A revision rebuilds the whole pair, in time that's about in proportion to the items, the links before and after, and the changes, in whatever order. With a million items a side, splitting every fifth takes about 0.3 s, and a single change isn't much quicker. Its record needs memory only for the changes, and answers by a binary search.
 
+`cut_into_pieces` takes time about in proportion to the items and links, however many pieces there are. With a million items a side, it takes 0.1 to 0.2 s.
+
 So on a long pair:
 - To change an item and keep its links, use `get` and not `replace`. To make many other changes throughout, use `revise`.
-- To cut it into many pieces, go from the last cut to the first. With 100,000 items a side in 5,000 pieces, that takes 5 ms, and the other way takes 2 s.
+- To cut it into many pieces, use `cut_into_pieces`. With 100,000 items a side in 5,000 pieces, that takes 6 ms, and taking them off the front with `split_off` takes 2 s.
 - To rewrite a long passage, `delete` it and `insert` the new one. A replacement, alone or in a revision, links every new item to every old partner, so for 10,000 linked words it makes 100 million links, in 1.5 GB.
 
 A call that takes out most of a sequence frees its memory, so it's cheap to keep small pieces of a long pair. A pair that shrinks a little at a time keeps its spare room, as a list does.
@@ -130,17 +150,19 @@ A program that adds the package can be released with any of its calls and its ow
 - A grown selection contains the original and no link leaves it, and it lies inside every other such selection. An empty range comes back as it was given, unless a link pulls something in on that side.
 - `cuts` and `can_cut` offer every cut that breaks no link, and no other.
 - Splitting at an offered cut succeeds, and rejoining gives back every item and every link (proved.stet).
+- `cut_into_pieces` puts every item in exactly one piece, in order and with just its own links, and leaves the pair empty. Rejoining the pieces gives back the same pair (proved.stet).
+- No piece is empty, or has more items on a side than the limit. Each ends at the furthest cut that fits, and no other choice of cuts would fit in fewer pieces.
 - Two pairs are `==` just when they have the same items and links, however each was made.
-- A call fails only for a position, range or cut that doesn't exist, a cut that would break a link, a split or merge of nothing, or a revision with one of the faults or clashes in its table. A call that fails changes nothing.
-- A `Problem` gives the true reason. It names a position, range or cut that was given and doesn't exist, or a link that exists and that the cut would break. For a revision, it names a change that has that fault, or two that have that clash. If there are several, the claims don't say which.
+- A call fails only for a position, range or cut that doesn't exist, a cut that would break a link, a split or merge of nothing, a revision with one of the faults or clashes in its table, or a limit that's below 1 or that no choice of cuts would fit. A call that fails changes nothing.
+- A `Problem` gives the true reason. It names a position, range or cut that was given and doesn't exist, or a link that exists and that the cut would break. For a revision, it names a change that has that fault, or two that have that clash. For pieces, it names the limit, and unless that's below 1, a block that's over it and that no cut divides. If there are several, the claims don't say which.
 - No call panics, though memory can run out.
 
 The proofs are checked for items of type Int, and each call's own claims also for the three types in test/importers/every_call.stet. Apart from `==`, the code never looks inside an item.
 
 ## What's only tested
-- The wording of problems.
+- The wording of problems, and that the block that's named as over the limit is the first one.
 - That a program which adds the package can be released, and then gets the same answers as when it's only built. test/release_examples.sh tries this page's examples. test/release_every_call.sh tries every call, with items that can't be copied, are recursive or hold a function.
 - Speed. test/large.stet runs the calls on a million items a side, and fails if a check takes 10 s of CPU time, where each should take well under one. That catches one of those checks becoming quadratic, but not a few times slower. It doesn't time the slow uses that are described above. The times above were measured, and nothing checks them.
-- Memory. test/memory.stet makes small pairs from long ones by each call that can, and fails if they or a revision's record hold on to the long ones' memory.
+- Memory. test/memory.stet makes small pairs from long ones by each call that can, and fails if they, a pair that was emptied into pieces or a revision's record hold on to the long ones' memory.
 
-The tests also compare edits, revisions, projection, growth and cuts with a plain model.
+The tests also compare edits, revisions, projection, growth, cuts and pieces with a plain model.

@@ -62,4 +62,7 @@ fn main() {
   Console.print("  {quote_all(pair)}")
   parts = revision.record.locate(:right, Span(4, 6)).map(run => quote(pair, :right, run))
   Console.print("  The last two German words went to {parts.join(" ")}")
+
+  Console.print("Cut into pieces of at most four words a side:")
+  for piece in pair.cut_into_pieces(4) { Console.print("  {quote_all(piece)}") }
 }

@@ -23,5 +23,8 @@ test "the demo prints what each call does" {
     "Revised in one go, with a move:",
     "  [I've never read the phone book] = [Ich habe nie gelesen das Telefonbuch]",
     "  The last two German words went to [gelesen] [Telefonbuch]",
+    "Cut into pieces of at most four words a side:",
+    "  [I've never read] = [Ich habe nie gelesen]",
+    "  [the phone book] = [das Telefonbuch]",
   ]
 }

@@ -8,10 +8,10 @@ readme_example() {
   awk -v wanted="$1" '/^```/ { inside = /stet/ && ++seen == wanted; next } inside' README.md
 }
 
-# The second example is a fragment, which uses the first one's words and links.
-revision_example() {
+# The later examples are fragments, which use the first one's words and links.
+readme_fragment() {
   readme_example 1 | sed '/var pair/,$d'
-  readme_example 2 | sed 's/^./  &/'
+  readme_example "$1" | sed 's/^./  &/'
   echo "}"
 }
 
@@ -36,8 +36,11 @@ END
 
 readme_example 1 | expect_release "the first example" "habe" "gelesen" "1..5" "read the phone book"
 
-revision_example | expect_release "the example of a revision" \
+readme_fragment 2 | expect_release "the example of a revision" \
   "I've just read the phone book" "Ich habe gelesen das Buch" "I have" "0..1" "2..3"
+
+readme_fragment 3 | expect_release "the example of pieces" \
+  "I have / Ich habe" "read the book / das Buch gelesen"
 
 steps 'pair.insert(:left, 1, [9])' 'show(pair)' |
   expect_release "insert" "[1, 9, 2] [3, 4] 0-0 2-1"
@@ -73,6 +76,7 @@ pub fn rework(edit pair: Linked<Text>, span: Span, cut: Cut) -> Selection {
   pair.revise([:move(:left, span, 0)])
   tail = pair.split_off(cut)
   pair.append(tail)
+  for piece in take pair.cut_into_pieces(9) { pair.append(piece) }
   pair.grow(Selection.on(:left, span))
 }
 
