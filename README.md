@@ -31,7 +31,7 @@ fn main() {
 demo/main.stet is a longer example. Build it with `stet build demo/main.stet -o tmp/demo`.
 
 ## Calls
-A `Linked<T>` has a `:left` and a `:right` side, both with items of type `T`. If your two sides hold different things, make `T` a variant. Positions count from 0, and `Span(start, end)` leaves out `end`. A call that's given a position or range that doesn't exist fails with a `Problem` that names it, or in a revision its change, and changes nothing.
+A `Linked<T>` has a `:left` and a `:right` side, both with items of type `T`. If your two sides hold different things, make `T` a variant. Positions count from 0, and `Span(start, end)` leaves out `end`. A call that's given a position or range that doesn't exist fails with a `Problem` that names it, or in a revision its change, and leaves the pair as it was. It doesn't hand back the items that you passed, so any that can't be copied are lost.
 
 | Call | What it does |
 |-|-|
@@ -138,26 +138,40 @@ A program that adds the package can be released with any of its calls and its ow
 - `must only panic explicitly` works in your files too. But your own `must not panic` is refused for most calls, since that line counts the checks that remain.
 
 ## What's proved
+Items and links:
 - A link never points at an item that isn't there, and it's the same from both sides.
-- Making a pair, linking, unlinking and each of the five edits leave exactly the items and links that the table says, and every other link stays with its items.
-- An item that an edit of its sequence doesn't involve keeps the same partners. Only a deletion can leave an item of the other side with no links. Deleting what was just inserted, or merging what was just split, gives back the same pair (proved.stet).
-- A revision leaves exactly the items that Revisions says, in that order, and returns the old items of each replacement. Two items are then linked just when old items that they stand for were.
-- Its record says exactly where each old item went, and `locate` gives that for any old range as the fewest ranges, in order.
-- A revision that only moves items never loses or adds an item or a link (proved.stet).
-- `get` returns the item at that position of that side, or none if there isn't one. Storing an item through it changes no other item and no link (proved.stet).
+- `new`, `link`, `unlink`, `insert`, `delete`, `split`, `merge` and `replace` leave exactly the items and links that the table of calls says. Every other link stays with its items.
+- When a sequence is edited, its other items keep their partners. The only edit that can take the last link from an item of the other side is a deletion.
+- Deleting what was just inserted, or merging what was just split back into the old item, gives back the same pair.
+- `get` returns the item at that position of that side, or none if there isn't one. Storing an item through it changes no other item and no link.
 - `links` and `partners` list every link that they should, once and in order.
-- `project` and `cover` return exactly what the table says.
-- A grown selection contains the original and no link leaves it, and it lies inside every other such selection. An empty range comes back as it was given, unless a link pulls something in on that side.
-- `cuts` and `can_cut` offer every cut that breaks no link, and no other.
-- Splitting at an offered cut succeeds, and rejoining gives back every item and every link (proved.stet).
-- `cut_into_pieces` puts every item in exactly one piece, in order and with just its own links, and leaves the pair empty. Rejoining the pieces gives back the same pair (proved.stet).
-- No piece is empty, or has more items on a side than the limit. Each ends at the furthest cut that fits, and no other choice of cuts would fit in fewer pieces.
 - Two pairs are `==` just when they have the same items and links, however each was made.
-- A call fails only for a position, range or cut that doesn't exist, a cut that would break a link, a split or merge of nothing, a revision with one of the faults or clashes in its table, or a limit that's below 1 or that no choice of cuts would fit. A call that fails changes nothing.
-- A `Problem` gives the true reason. It names a position, range or cut that was given and doesn't exist, or a link that exists and that the cut would break. For a revision, it names a change that has that fault, or two that have that clash. For pieces, it names the limit, and unless that's below 1, a block that's over it and that no cut divides. If there are several, the claims don't say which.
+
+Revisions:
+- A revision leaves exactly the items that the Revisions section says, in that order, and returns the old items of each replacement. A new item stands for the old ones that it replaced, and a kept one for itself. Two items are then linked just when old items that they stand for were.
+- Its record says exactly where each old item went, and `locate` gives that for any old range as the fewest ranges, in order.
+- A revision that only moves items never loses or adds an item or a link.
+
+Ranges and cuts:
+- `project` returns exactly the linked items, as the fewest ranges, in order. `cover` returns the smallest range around them, or none if there are none.
+- A grown selection contains the original, no link leaves it, and no smaller one would do. An empty range comes back as it was given, unless a link pulls something in on that side.
+- `cuts` and `can_cut` offer every cut that breaks no link, and no other.
+- Splitting at an offered cut succeeds, and rejoining gives back every item and every link.
+- `cut_into_pieces` puts every item in exactly one piece, in order and with just its own links, and leaves the pair empty. Rejoining the pieces gives back the same pair.
+- No piece is empty, or has more items on a side than the limit. Each ends at the furthest cut that fits, and no other choice of cuts would fit in fewer pieces.
+
+Refusals:
+- A call is refused only for one of these:
+  - a position, range or cut that doesn't exist
+  - a cut that would break a link
+  - a split into no pieces, or a merge of no items
+  - a revision that has one of the listed faults or clashes
+  - a limit that's below 1, or that no choice of cuts would fit
+- A refused call leaves the pair as it was. That doesn't cover new items that you passed to it: those that can't be copied are lost, even from the good changes of a refused revision.
+- A `Problem` gives a true reason: what it names really is missing, would break, is at fault, clashes, or is over the limit and can't be divided. If several things are wrong, it isn't proved which is named.
 - No call panics, though memory can run out.
 
-The proofs are checked for items of type Int, and each call's own claims also for the three types in test/importers/every_call.stet. Apart from `==`, the code never looks inside an item.
+These rules are stated as claims, in the calls' own code and in proved.stet. All are checked for items of type Int, and the calls' own also for items that can't be copied, are recursive or hold a function. Apart from `==`, the code never looks inside an item.
 
 ## What's only tested
 - The wording of problems, and that the block that's named as over the limit is the first one.
