@@ -8,8 +8,9 @@ quietly() { "$@" > "$work/log" 2>&1 || { cat "$work/log"; return 1; }; }
 
 # Adding the package is slow, so each program starts as a copy of this one.
 package=$PWD
-(cd "$work" && quietly stet new empty tool empty)
-(cd "$work/empty" && quietly stet add "$package" text/linked)
+start=$work/direct
+(cd "$work" && quietly stet new direct tool empty)
+(cd "$start" && quietly stet add "$package" text/linked)
 
 # expect_release TITLE LINE... < SOURCE
 # The program has to print just those lines, both when it's only built and when it's released.
@@ -17,7 +18,7 @@ expect_release() (
   echo "$1"
   shift
   cd "$(mktemp -d "$work/program.XXXXXX")"
-  cp -R "$work/empty/." .
+  cp -R "$start/." .
   cat > src/main.stet
   printf '%s\n' "$@" > "$work/expected"
 
