@@ -7,10 +7,7 @@ source test/importers/release.sh
 
 program=test/importers/every_call.stet
 
-for call in $(sed -nE 's/^pub (inline )?fn ([A-Za-z]+\.)?([a-z_0-9]+).*/\3/p' \
-    linked.stet $(grep -l '^part of linked' *.stet)); do
-  grep -qF ".$call(" $program || { echo "$program has to call $call"; exit 1; }
-done
+expect_every_call $program
 
 lines=(
   "new: [1, 2] [3, 4] 0-0 1-1"

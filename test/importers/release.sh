@@ -27,3 +27,12 @@ expect_release() (
   quietly stet release
   out/main | diff "$work/expected" -
 )
+
+# expect_every_call FILE
+# The file has to make each of the package's calls, so that a new one can't be left untried.
+expect_every_call() {
+  for call in $(sed -nE 's/^pub (inline )?fn ([A-Za-z]+\.)?([a-z_0-9]+).*/\3/p' \
+      linked.stet $(grep -l '^part of linked' *.stet)); do
+    grep -qF ".$call(" "$1" || { echo "$1 has to call $call"; return 1; }
+  done
+}
