@@ -22,7 +22,9 @@
 10. No call panics, and the package declares that to the programs that import it.
 11. A program can be released with the package as it comes, whichever calls it makes and whatever
     its type of item, and gets the same answers as when it's only built. So no guard in a generic
-    function may need the claims to prove it (core/checks.stet).
+    function may need the claims to prove it (core/checks.stet). A library that's built on the
+    package can be added too, whichever calls it makes, with no trust, grant or extra line. That
+    file says what a `proved require` has to avoid for that.
 12. When a pair is cut into pieces, no piece has more items on either side than the limit.
 13. Every item is in exactly one piece, with all of its links, and both sides keep their order.
 14. No other choice among the offered cuts would fit the limit in fewer pieces.

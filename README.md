@@ -132,7 +132,7 @@ So on a long pair:
 A call that takes out most of a sequence frees its memory, so it's cheap to keep small pieces of a long pair. A pair that shrinks a little at a time keeps its spare room, as a list does.
 
 ## Releasing your program
-A program that adds the package can be released with any of its calls and its own type of item, and needn't trust the package or grant it anything. The package declares `must not panic`, and `stet add` proves that.
+A program that adds the package can be released with any of its calls and its own type of item, and needn't trust the package or grant it anything. The package declares `must not panic`, and `stet add` proves that. A library that's built on the package can be added in the same way.
 - Your release still keeps some of the package's checks at run time, and its report counts them as places where a package can panic. They're proved here never to fail.
 - To rely on the promise in your own proofs, write `claim never panics` in your function that calls the package. Stet then proves it for your type of item.
 - `must only panic explicitly` works in your files too. But your own `must not panic` is refused for most calls, since that line counts the checks that remain.
@@ -176,6 +176,7 @@ These rules are stated as claims, in the calls' own code and in proved.stet. All
 ## What's only tested
 - The wording of problems, and that the block that's named as over the limit is the first one.
 - That a program which adds the package can be released, and then gets the same answers as when it's only built. test/release_examples.sh tries this page's examples. test/release_every_call.sh tries every call, with items that can't be copied, are recursive or hold a function.
+- That a library which is built on the package can be added. test/add_small_library.sh and test/add_full_library.sh try a small one and one that makes every call. slow/add_each_call.sh, which is run by hand, tries each call by itself.
 - Speed. test/large.stet runs the calls on a million items a side, and fails if a check takes 10 s of CPU time, where each should take well under one. That catches one of those checks becoming quadratic, but not a few times slower. It doesn't time the slow uses that are described above. The times above were measured, and nothing checks them.
 - Memory. test/memory.stet makes small pairs from long ones by each call that can, and fails if they, a pair that was emptied into pieces or a revision's record hold on to the long ones' memory.
 

@@ -107,7 +107,7 @@ fn Linked.cut_refusal(self, cut: Cut) -> Problem? {
 fn Lane.split_off(edit self, at: Size, far_at: Size) -> Lane<T> {
   require at <= @items.size
   proved require at <= @rows.size
-  proved require every row in @rows { row.is_within(Size.largest()) }
+  proved require every row in @rows { row.is_within(largest_size) }
 
   items = @items.split_off(at)
   free_spare(edit @items, items.size)
@@ -115,7 +115,7 @@ fn Lane.split_off(edit self, at: Size, far_at: Size) -> Lane<T> {
 }
 
 fn Lane.append(edit self, take tail: Lane<T>, far_size: Size) {
-  proved require every row in tail.rows { row.is_within(Size.largest()) }
+  proved require every row in tail.rows { row.is_within(largest_size) }
 
   @items.append(take tail.items)
   rows.append(edit @rows, take tail.rows, far_size)

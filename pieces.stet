@@ -47,18 +47,22 @@ pub fn Linked.cut_into_pieces(edit self, limit: Int) -> List<Linked<T>> fails Pr
 
 fn Linked.split_at(edit self, bounds: [Cut]) -> List<Linked<T>> fails Problem {
   spec before = old self
-  proved require @is_way_to_cut(bounds)
-  claim succeeds
-  claim @size(:left) == 0, @size(:right) == 0
-  claim if succeeds { before.is_cut_into(result, bounds) }
+  spec is_way = before.is_way_to_cut(bounds)  // This can't be required (core/checks.stet).
+  claim if is_way { succeeds and before.is_cut_into(result, bounds) }
+  claim if is_way { @size(:left) == 0 and @size(:right) == 0 }
 
   // From the back, each item moves once. The first piece is split off too, so that it doesn't
   // inherit the long pair's memory.
   var pieces = List<Linked<T>>()
   for at in reverse 0..bounds.size - 1 {
-    invariant @is_part_of(before, Cut(0, 0), bounds[at]), pieces.size == bounds.size - 1 - at
-    invariant every k, piece in pieces {
-      piece.is_part_of(before, bounds[bounds.size - 2 - k], bounds[bounds.size - 1 - k])
+    invariant if is_way {
+      @is_part_of(before, Cut(0, 0), bounds[at]) and pieces.size == bounds.size - 1 - at
+    }
+
+    invariant if is_way {
+      every k, piece in pieces {
+        piece.is_part_of(before, bounds[bounds.size - 2 - k], bounds[bounds.size - 1 - k])
+      }
     }
 
     pieces.push(@split_off(bounds[at]))

@@ -18,7 +18,7 @@ pub spec fn Linked.can_revise(self, changes: [Change<T>]) -> Bool {
 
 spec fn are_sound<T: Owned>(changes: [Change<T>], side: Side, size: Int) -> Bool {
   every change in changes {
-    if change.side() == side {
+    if change.is_on(side) {
       every fault: Fault { not change.has_fault(fault, size) }
     }
   }
@@ -39,6 +39,13 @@ spec fn names_clash<T: Owned>(problem: Problem, changes: [Change<T>]) -> Bool {
     and 0 <= first < second < changes.size
     and (changes[first].runs_into(changes[second], clash)
       or changes[second].runs_into(changes[first], clash))
+}
+
+// A `proved require` reaches this, so it can't call `Change.side` (core/checks.stet).
+spec fn Change.is_on(self, side: Side) -> Bool {
+  match self {
+    :replace(own_side, _, _) | :move(own_side, _, _) => own_side == side
+  }
 }
 
 spec fn Change.span(self) -> Span {

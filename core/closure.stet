@@ -1,7 +1,7 @@
 // Grows a selection until no link leaves it.
 
 import ./partners { Partners }
-import ./places { Selection, Span }
+import ./places { Selection, Span, largest_size }
 import ./rows { are_mirrored, joins, partners_exist, reach, reaches }
 
 // Each round follows the links of just the items that the last one added. So the time depends on
@@ -41,7 +41,7 @@ pub fn grow(left: [Partners], right: [Partners], original: Selection) -> Selecti
 // Widens `target` to take in the partners of `span`. It already has those of the `followed` part.
 fn pull_in(rows: [Partners], span: Span, followed: Span, target: Span) -> Span {
   require span.fits(rows.size), span.contains(followed)
-  proved require every row in rows { row.is_within(Size.largest()) }
+  proved require every row in rows { row.is_within(largest_size) }
   proved require leads_into(rows, followed, target)
   claim result.contains(target), leads_into(rows, span, result)
   claim result == target or not result.is_empty()

@@ -1,7 +1,7 @@
 // Which new items stand for which old ones, on one side of a revision.
 
 import ./layout { Piece, are_apart, are_end_to_end }
-import ./places { Span }
+import ./places { Span, largest_size }
 
 pub type Lineage {
   pub readonly heirs: List<Span>,    // For each old item, the new ones that stand for it.
@@ -24,7 +24,7 @@ pub fn Lineage.new(pieces: [Piece], targets: [Span], size: Size) -> Lineage {
   proved require are_apart(pieces, size),
     targets.size == pieces.size,
     are_end_to_end(targets, new_size),
-    new_size <= Size.largest()
+    new_size <= largest_size
   claim result.heirs.size == size, result.origins.size == new_size
   claim every k, piece in pieces {
     every was in piece.origin.start..piece.origin.end { result.heirs[was] == targets[k] }

@@ -1,6 +1,6 @@
 // The positions on the other side that one item is linked to.
 
-import ./places { Span, any_has, are_separate }
+import ./places { Span, any_has, are_separate, largest_size }
 import ./room { free_spare }
 
 pub type Partners { pub readonly positions: List<Int> = [] }
@@ -97,7 +97,7 @@ pub fn Partners.remove(edit self, position: Int) -> Bool {
 
 // Returns the positions as runs of neighbors, in order.
 pub fn Partners.runs(self) -> List<Span> {
-  proved require @is_within(Size.largest())
+  proved require @is_within(largest_size)
   claim are_separate(result)
   claim every position: Int {
     @holds(position) == any run in result { run.has(position) }
@@ -119,7 +119,7 @@ pub fn Partners.runs(self) -> List<Span> {
 
 // Follows an edit on the other side, where `count` new items have replaced those in `span`.
 pub fn Partners.follow(edit self, span: Span, count: Size) {
-  proved require span.fits(Size.largest()), @is_within(Size.largest())
+  proved require span.fits(largest_size), @is_within(largest_size)
   claim @follows(old self, span, count)
 
   spec before = @positions

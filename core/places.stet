@@ -3,6 +3,9 @@
 // A helper that both the code and its claims call has a claim of its own. Otherwise a slip in it
 // would change a rule and the code together.
 
+// No sequence is longer. A `proved require` can't make the call itself (core/checks.stet).
+pub const largest_size = Size.largest()
+
 pub type Side = left | right
 
 pub fn Side.other(self) -> Side {

@@ -2,7 +2,7 @@
 // stored twice, and either side can be read as quickly as the other.
 
 import ./partners { Partners }
-import ./places { Span }
+import ./places { Span, largest_size }
 import ./room { free_spare }
 
 // Whether the item at `near` is linked to the one at `far` on the other side.
@@ -64,7 +64,7 @@ pub fn splice(edit rows: List<Partners>, edit far_rows: List<Partners>, span: Sp
 
 // Follows an edit on the other side, where `count` new items have replaced those in `span`.
 fn follow(edit rows: [Partners], span: Span, count: Size) {
-  proved require span.fits(Size.largest()), every row in rows { row.is_within(Size.largest()) }
+  proved require span.fits(largest_size), every row in rows { row.is_within(largest_size) }
   claim every at, row in rows { row.follows((old rows)[at], span, count) }
 
   for edit row in rows { row.follow(span, count) }
@@ -133,7 +133,7 @@ pub spec fn reaches(rows: [Partners], span: Span, far: Int) -> Bool {
 // It's empty if they have none.
 pub fn reach(rows: [Partners], span: Span) -> Span {
   require span.fits(rows.size)
-  proved require every row in rows { row.is_within(Size.largest()) }
+  proved require every row in rows { row.is_within(largest_size) }
   claim every near in span.start..span.end {
     every far: Int {
       if joins(rows, near, far) { result.has(far) }
@@ -175,7 +175,7 @@ pub fn link_back(rows: [Partners], at: Int, far_at: Int) -> (Int, Int)? {
 // Removes the rows from `at` on, and returns them with their partners counted from `far_at`.
 pub fn split_off(edit rows: List<Partners>, at: Size, far_at: Size) -> List<Partners> {
   proved require at <= rows.size
-  proved require every row in rows { row.is_within(Size.largest()) }
+  proved require every row in rows { row.is_within(largest_size) }
   claim rows.size == at, result.size == old rows.size - at
   claim every near: Int, far: Int {
     joins(rows, near, far) == (near < at and joins(old rows, near, far))
@@ -194,7 +194,7 @@ pub fn split_off(edit rows: List<Partners>, at: Size, far_at: Size) -> List<Part
 
 // Adds the rows of `tail`, whose partners come after `far_size` other items.
 pub fn append(edit rows: List<Partners>, take tail: List<Partners>, far_size: Size) {
-  proved require every row in tail { row.is_within(Size.largest()) }
+  proved require every row in tail { row.is_within(largest_size) }
   claim rows.size == old rows.size + old tail.size
   claim every near: Int, far: Int {
     joins(rows, near, far)

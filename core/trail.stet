@@ -1,7 +1,7 @@
 // Where the old items of one side went in a revision. Callers keep this, so it's stored as runs of
 // items that fared alike, and needs memory for the changes and not for the items.
 
-import ./places { Span, any_has, are_separate }
+import ./places { Span, any_has, are_separate, largest_size }
 
 // The runs are in order, and between them they have each of the `size` old items.
 pub type Trail {
@@ -9,12 +9,12 @@ pub type Trail {
   runs: List<Run>,
   pub readonly heirs: ProofOnly<List<Span>>,
 }
-  claim @heirs.size == @size, every span in @heirs { span.fits(Size.largest()) }
+  claim @heirs.size == @size, every span in @heirs { span.fits(largest_size) }
   claim describe(@runs, @heirs, @size)
 
 type Run { items: Span, fate: Fate }
 
-type Distance = Int where -Size.largest() <= it <= Size.largest()
+type Distance = Int where -largest_size <= it <= largest_size
 
 // Either each item of a run went the same distance, or they all became the same new items.
 type Fate = shifted(Distance) | became(Span)
@@ -41,10 +41,9 @@ spec fn Fate.gives(self, at: Int, heirs: Span) -> Bool {
   }
 }
 
-// Returns where some of a run's items went.
-fn Fate.apply(self, items: Span) -> Span {
-  proved require items.fits(Size.largest())
-
+// Returns where some of a run's items went. A closure calls this, so it's inline and has no
+// `proved require` (core/checks.stet). Each caller proves that the sums fit.
+inline fn Fate.apply(self, items: Span) -> Span {
   match self {
     :shifted(distance) => Span(items.start + distance, items.end + distance)
     :became(heirs) => heirs
@@ -53,7 +52,7 @@ fn Fate.apply(self, items: Span) -> Span {
 
 // `heirs` has the new items that each old one became.
 pub fn Trail.new(heirs: [Span]) -> Trail {
-  proved require every span in heirs { span.fits(Size.largest()) }
+  proved require every span in heirs { span.fits(largest_size) }
   claim result.heirs == heirs
 
   var runs = List<Run>()

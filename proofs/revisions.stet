@@ -101,7 +101,7 @@ proof fn layout_is_recorded<T: Owned>(
   record: Record,
 ) {
   require after.has_items_revised(before, side, changes, record),
-    changes.size <= Size.largest(),
+    changes.size <= largest_size,
     record.old_size(side) == before.size(side)
   claim after.is_as_recorded(before, side, changes, record)
 
@@ -131,7 +131,7 @@ proof fn pieces_are_recorded<T: Owned>(
   pieces: [Piece],
   targets: [Span],
 ) {
-  require changes.size <= Size.largest(), record.old_size(side) == before.size(side)
+  require changes.size <= largest_size, record.old_size(side) == before.size(side)
   require every piece: Piece {
     pieces.has(piece) == is_piece(piece, changes, side, before.size(side))
   }
