@@ -1,10 +1,7 @@
 # Notes
 
 ## Open questions about the spec
-1. What should `cut_into_pieces` do when linked items that no cut divides are more than the limit,
-   as "read the book" is with a limit of 2? The ticket doesn't say. Any answer would have a piece
-   over the limit (rule 12) or lose a link (rule 2), so for now the whole call is refused. Its
-   problem names the first such block and the limit, so the caller can unlink it or raise the limit.
+None.
 
 ## Rules that must always hold
 1. A link never points at an item that isn't there, and it looks the same from both sides.
@@ -28,6 +25,10 @@
 12. When a pair is cut into pieces, no piece has more items on either side than the limit.
 13. Every item is in exactly one piece, with all of its links, and both sides keep their order.
 14. No other choice among the offered cuts would fit the limit in fewer pieces.
+15. Asking about a list of changes gives a problem just when the revision would be refused, and it's
+    the same problem. Asking changes nothing, and leaves the list and its items with the caller.
+16. The list of blocks over a limit has every one, in order, and no other. It's empty just when
+    cutting into pieces would succeed.
 
 ## Other rules
 - A cut keeps the two starts together and the two ends together, so two halves that have swapped
@@ -41,6 +42,8 @@
 - A split or merge of nothing, at a place that doesn't exist, is refused for the place.
 - `unlink` is refused if either item doesn't exist, while `has_link` just answers no.
 - A refused call doesn't hand back the items that it was given, which matters if they can't be copied.
+- A block that's over the limit refuses the whole cutting, which names the first one and the limit.
+- Listing the blocks over a limit refuses a limit below 1 even for an empty pair, as cutting does.
 - A revision returns one list of old items for each change, and a move's is empty.
 - Two changes that clash are named in list order, whichever of them is inside the other.
 - In a revision, an insertion at a place that doesn't exist is refused for its empty range.
