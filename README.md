@@ -4,7 +4,7 @@ A Stet package for two editable sequences with many-to-many links between their 
 Add it to a program with `stet add PATH/TO/linked text/linked`, and then:
 
 ```stet
-import text/linked { Cut, Link, Linked, Selection, Span }
+import text/linked { Change, Cut, Link, Linked, Selection, Span }
 
 fn main() {
   english: List<Text> = ["I", "have", "read", "the", "book"]
@@ -31,7 +31,7 @@ fn main() {
 demo/main.stet is a longer example. Build it with `stet build demo/main.stet -o tmp/demo`.
 
 ## Calls
-A `Linked<T>` has a `:left` and a `:right` side, both with items of type `T`. If your two sides hold different things, make `T` a variant. Positions count from 0, and `Span(start, end)` leaves out `end`. A call that's given a position or range that doesn't exist fails with a `Problem` that names it, or in a revision its change, and leaves the pair as it was. It doesn't hand back the items that you passed, so any that can't be copied are lost.
+A `Linked<T>` has a `:left` and a `:right` side, both with items of type `T`. If your two sides hold different things, make `T` a variant. Positions count from 0, and `Span(start, end)` leaves out `end`. A call that's given a position or range that doesn't exist fails with a `Problem` that names it, or in a revision its change, and leaves the pair as it was. It doesn't hand back the items that you passed, so any that can't be copied are lost. See Checking first, below.
 
 | Call | What it does |
 |-|-|
@@ -46,6 +46,7 @@ A `Linked<T>` has a `:left` and a `:right` side, both with items of type `T`. If
 | `merge(side, span, merged)` | Replaces one or more items with one, which gets all of their links. |
 | `replace(side, span, items)` | The general edit. Each new item gets all the links of the old ones, which are returned. |
 | `revise(changes)` | Makes many replacements and moves in one go. See Revisions, below. |
+| `revision_problem(changes)` | Returns the problem that `revise` would be refused with, or none. It changes nothing. |
 | `project(side, span)` | Returns exactly the linked items of the other side, as the fewest ranges, in order. |
 | `cover(side, span)` | Returns the smallest single range around those, or none. |
 | `grow(selection)` | Returns the smallest pair of ranges that contains the selection and that no link leaves. |
@@ -100,6 +101,34 @@ The whole revision is refused with `:bad_change(number, fault)` or `:changes_cla
 | `:inserts_in_replaced` | An insertion, even of nothing, is strictly inside a replaced range. |
 | `:moves_into_replaced`, `:moves_into_moved` | A move's place is strictly inside another change's range. |
 
+## Checking first
+A refused call drops the new items that you gave it. If they can't be copied, check first, so that you can correct a mistake and still have them. For a revision, `revision_problem(changes)` returns the very problem that `revise` would give, or none. It only reads the list, and takes no longer than revising.
+
+```stet
+var pair = Linked.new(english, german, links)
+var changes: List<Change<Text>> = [
+  :replace(:left, Span(0, 1), ["We"]),
+  :replace(:left, Span(5, 6), ["novel"]),
+]
+
+if pair.revision_problem(changes) is some(problem) {
+  Console.print("{problem}")  // change 1 has a range that doesn't exist
+  if edit changes[1] is :replace(_, span, _) { span = Span(4, 5) }
+}
+
+if pair.revision_problem(changes) is none { pair.revise(changes) }
+Console.print(pair.items(:left).join(" "))  // We have read the novel
+```
+The answer holds until the pair or the list is changed. The other calls that take items succeed just when these are true:
+
+| Call | What to check |
+|-|-|
+| `Linked.new(left, right, links)` | `links.all(link => 0 <= link.left < left.size and 0 <= link.right < right.size)` |
+| `insert(side, at, items)` | `0 <= at <= pair.size(side)` |
+| `split(side, at, pieces)` | `pair.has_item(side, at) and not pieces.is_empty()` |
+| `merge(side, span, merged)` | `span.fits(pair.size(side)) and not span.is_empty()` |
+| `replace(side, span, items)` | `span.fits(pair.size(side))` |
+
 ## Pieces
 When only so many items fit in a request, a subtitle or a page, `cut_into_pieces(limit)` returns the pair as a list of pieces, in order, with at most that many items on each side.
 
@@ -151,6 +180,7 @@ Revisions:
 - A revision leaves exactly the items that the Revisions section says, in that order, and returns the old items of each replacement. A new item stands for the old ones that it replaced, and a kept one for itself. Two items are then linked just when old items that they stand for were.
 - Its record says exactly where each old item went, and `locate` gives that for any old range as the fewest ranges, in order.
 - A revision that only moves items never loses or adds an item or a link.
+- `revision_problem` gives a problem just when the revision would be refused, and it's the same problem.
 
 Ranges and cuts:
 - `project` returns exactly the linked items, as the fewest ranges, in order. `cover` returns the smallest range around them, or none if there are none.
@@ -167,6 +197,7 @@ Refusals:
   - a split into no pieces, or a merge of no items
   - a revision that has one of the listed faults or clashes
   - a limit that's below 1, or that no choice of cuts would fit
+- The checks in the table under Checking first are true just when their calls succeed.
 - A refused call leaves the pair as it was. That doesn't cover new items that you passed to it: those that can't be copied are lost, even from the good changes of a refused revision.
 - A `Problem` gives a true reason: what it names really is missing, would break, is at fault, clashes, or is over the limit and can't be divided. If several things are wrong, it isn't proved which is named.
 - No call panics, though memory can run out.

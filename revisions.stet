@@ -14,6 +14,7 @@ pub fn Linked.revise(edit self, take changes: List<Change<T>>) -> ignorable Revi
   spec given = old changes
   claim succeeds == before.can_revise(given)
   claim if fails problem { before.is_reason_not_to_revise(problem, given) }
+  claim if fails problem { before.revision_problem(given) == problem }
   claim if fails { identical(self, before) }
   claim if succeeds {
     every side: Side {
@@ -38,12 +39,9 @@ pub fn Linked.revise(edit self, take changes: List<Change<T>>) -> ignorable Revi
 
   claim if succeeds { @has_links_revised(before, result.record) }
 
-  for number, change in changes {
-    if change.fault(@size(change.side())) is some(fault) { fail :bad_change(number, fault) }
-  }
-
-  left_pieces = plan(changes, :left, @size(:left))
-  right_pieces = plan(changes, :right, @size(:right))
+  (left_marks, right_marks) = @check_changes(changes)
+  left_pieces = plan(changes, left_marks, :left, @size(:left))
+  right_pieces = plan(changes, right_marks, :right, @size(:right))
 
   // Each change's bundle starts as its new items, and ends as the old ones that it took out.
   var bundles = List<List<T>>()
@@ -70,24 +68,52 @@ pub fn Linked.revise(edit self, take changes: List<Change<T>>) -> ignorable Revi
   Revision { removed: bundles, record }
 }
 
-// Returns the pieces of one side in their new order, or fails if two changes to it clash.
-fn plan<T: Owned>(changes: [Change<T>], side: Side, size: Size) -> List<Piece> fails Problem {
-  proved require are_sound(changes, side, size)
-  claim succeeds == are_compatible(changes, side)
-  claim if fails problem { names_clash(problem, changes) }
+// Returns the problem that `revise` would be refused with, or none if it would succeed. It only
+// reads the changes, so the caller keeps their items.
+pub fn Linked.revision_problem(self, changes: [Change<T>]) -> Problem? {
+  claim (result is none) == @can_revise(changes)
+  claim if result is some(problem) { @is_reason_not_to_revise(problem, changes) }
+
+  _ = @check_changes(changes) catch problem { return problem }
+  none
+}
+
+// Fails if a change is wrong or two clash, and otherwise returns the marks of the left side and the
+// right. Nothing else refuses a revision.
+fn Linked.check_changes(self, changes: [Change<T>]) -> (Marks, Marks) fails Problem {
+  claim succeeds == @can_revise(changes)
+  claim if fails problem { @is_reason_not_to_revise(problem, changes) }
   claim if succeeds {
+    result.0.are_of(changes, :left) and result.1.are_of(changes, :right)
+  }
+
+  for number, change in changes {
+    if change.fault(@size(change.side())) is some(fault) { fail :bad_change(number, fault) }
+  }
+
+  (Marks(changes, :left, @size(:left)), Marks(changes, :right, @size(:right)))
+}
+
+// Returns the pieces of one side in their new order.
+fn plan<T: Owned>(changes: [Change<T>], take marks: Marks, side: Side, size: Size) -> List<Piece> {
+  // This can't be required (core/checks.stet).
+  spec is_checked = are_sound(changes, side, size)
+    and are_compatible(changes, side)
+    and (old marks).are_of(changes, side)
+  claim if is_checked {
     are_pieces(result, changes, side, size) and are_apart(result, size)
   }
 
-  marks = Marks(changes, side, size)
   var pieces = List<Piece>()
   for at in 0..size {
     invariant are_apart(pieces, size)
-    invariant every piece: Piece {
-      pieces.has(piece)
-        == (is_piece(piece, changes, side, size)
-          and piece.change is none
-          and piece.origin.start < at)
+    invariant if is_checked {
+      every piece: Piece {
+        pieces.has(piece)
+          == (is_piece(piece, changes, side, size)
+            and piece.change is none
+            and piece.origin.start < at)
+      }
     }
 
     if marks.replacers.of(at) is none {
@@ -96,10 +122,12 @@ fn plan<T: Owned>(changes: [Change<T>], side: Side, size: Size) -> List<Piece> f
   }
 
   for number, change in changes {
-    invariant are_apart(pieces, size)
-    invariant every piece: Piece {
-      pieces.has(piece)
-        == (is_piece(piece, changes, side, size) and (piece.change else -1) < number)
+    invariant if is_checked { are_apart(pieces, size) }
+    invariant if is_checked {
+      every piece: Piece {
+        pieces.has(piece)
+          == (is_piece(piece, changes, side, size) and (piece.change else -1) < number)
+      }
     }
 
     if change is :replace(own_side, origin, _) and own_side == side {
@@ -107,7 +135,7 @@ fn plan<T: Owned>(changes: [Change<T>], side: Side, size: Size) -> List<Piece> f
     }
   }
 
-  proof rank_is_the_order(pieces, marks, changes, side, size)
+  proof if is_checked { rank_is_the_order(pieces, marks, changes, side, size) }
   pieces.sorted_by(piece => rank(piece, changes, marks.movers))
 }
 

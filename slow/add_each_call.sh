@@ -24,6 +24,7 @@ calls=(
   'pair.merge(:left, span, 1)'
   'pair.replace(:left, span, [1])'
   'pair.revise(copy changes)'
+  '_ = pair.revision_problem(changes)'
   '_ = record.locate(:left, span)'
   '_ = pair.project(:left, span)'
   '_ = pair.cover(:left, span)'

@@ -206,6 +206,22 @@ fn check_revisions() {
   })
 }
 
+// The one clash comes last, so all of the list has to be read.
+fn check_asking() {
+  pair = word_for_word(size)
+  check("ask about a change to each item, in a scattered order", () => {
+    var changes: List<Change<Int>> = [:move(:right, Span(0, size), size)]
+    for i in 0..size {
+      at = i * 618_033 % size
+      changes.push(:replace(:right, Span(at, at + 1), [at]))
+    }
+
+    if pair.revision_problem(changes) is not none { return false }
+    changes.push(:replace(:right, Span(0, size), []))
+    pair.revision_problem(changes) == :changes_clash(1, size + 1, :both_replace)
+  })
+}
+
 // There are few links before and after, but a million times a million if the sides take turns.
 fn check_revised_star() {
   original = Linked.new([0], numbers(), List.filled_by(size, at => Link(0, at)))
@@ -270,6 +286,7 @@ fn main() {
   check_star()
   check_unlinked()
   check_revisions()
+  check_asking()
   check_revised_star()
   check_pieces()
 }

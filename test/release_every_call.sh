@@ -30,6 +30,7 @@ lines=(
   "revise [9]: [10, 1, 11] [12, 5] 0-1 1-0 2-1"
   "locate: 0..1 2..3"
   "change 0 has its place inside its own range"
+  "revision_problem: change 0 has a range that doesn't exist"
   "project: 0..1 2..3"
   "cover: 0..3"
   "grow: 0..3 0..2"

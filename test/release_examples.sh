@@ -39,7 +39,10 @@ readme_example 1 | expect_release "the first example" "habe" "gelesen" "1..5" "r
 readme_fragment 2 | expect_release "the example of a revision" \
   "I've just read the phone book" "Ich habe gelesen das Buch" "I have" "0..1" "2..3"
 
-readme_fragment 3 | expect_release "the example of pieces" \
+readme_fragment 3 | expect_release "the example of checking first" \
+  "change 1 has a range that doesn't exist" "We have read the novel"
+
+readme_fragment 4 | expect_release "the example of pieces" \
   "I have / Ich habe" "read the book / das Buch gelesen"
 
 steps 'pair.insert(:left, 1, [9])' 'show(pair)' |
@@ -64,6 +67,12 @@ steps 'pair.revise([:move(:left, Span(0, 1), 2)])' 'show(pair)' |
 steps '_ = pair.delete(:left, Span(1, 3)) catch problem { Console.print("{problem}") }' 'show(pair)' |
   expect_release "a refused call" "the left sequence has no range 1..3" "[1, 2] [3, 4] 0-0 1-1"
 
+mapfile -t checks < <(sed -nE \
+  '/^## Checking first/,/^## Pieces/s/^\| `.*` \| `(.*)` \|$/Console.print("{\1}")/p' README.md)
+steps '(left, right, links, pieces) = ([1], [2], [Link(0, 1)], [5, 6])' \
+  '(side, at, span) = (linked.Side.left, 2, Span(1, 1))' "${checks[@]}" |
+  expect_release "the table of checks" false true false false true
+
 expect_release "a program's own proof that it never panics" "0..1" <<'END'
 must only panic explicitly
 
@@ -73,6 +82,7 @@ pub fn rework(edit pair: Linked<Text>, span: Span, cut: Cut) -> Selection {
   claim never panics
 
   pair.replace(:left, span, ["new"])
+  _ = pair.revision_problem([:move(:left, span, 0)])
   pair.revise([:move(:left, span, 0)])
   tail = pair.split_off(cut)
   pair.append(tail)

@@ -127,12 +127,15 @@ fn revised(model: Model, edits: [Edit]) -> Model {
 fn compare(model: Model, edits: [Edit]) {
   var pair = model.pair()
   reasons = problems(model, edits)
-  revision = pair.revise(edits.map(one => one.change())) catch problem {
+  changes = edits.map(one => one.change())
+  asked = pair.revision_problem(changes)
+  revision = pair.revise(changes) catch problem {
     expect reasons.has(problem) and pair == model.pair()
+    expect asked == problem
     return
   }
 
-  expect reasons == []
+  expect reasons == [] and asked is none
   after = revised(model, edits)
   expect pair == after.pair()
   expect revision.removed == edits.map(one => {

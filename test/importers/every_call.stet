@@ -1,7 +1,7 @@
 // Makes every call, once for each of several types of item. test/release_every_call.sh releases it,
 // and test/add_full_library.sh makes a library of all that comes before `main`.
 
-import linked { Cut, Link, Linked, Problem, Selection, Span }
+import linked { Change, Cut, Link, Linked, Problem, Selection, Span }
 
 // It can't be copied or compared.
 unique type Token { number: Int }
@@ -62,6 +62,9 @@ fn make_every_call<T: Owned>(item: fn(Int) -> T, number: fn(T) -> Int) -> List<T
   lines.push("revise {revision.removed[1].map(number)}: {describe(pair, number)}")
   lines.push("locate: {ranges(revision.record.locate(:left, Span(1, 3)))}")
   _ = pair.revise([:move(:left, Span(0, 2), 1)]) catch problem { lines.push("{problem}") }
+
+  changes: List<Change<T>> = [:replace(:left, Span(3, 4), [item(13)])]
+  if pair.revision_problem(changes) is some(problem) { lines.push("revision_problem: {problem}") }
 
   lines.push("project: {ranges(pair.project(:right, Span(1, 2)))}")
   if pair.cover(:right, Span(1, 2)) is some(hull) { lines.push("cover: {ranges([hull])}") }
