@@ -55,6 +55,7 @@ A `Linked<T>` has a `:left` and a `:right` side, both with items of type `T`. If
 | `split_off(cut)` | Keeps what's before the cut and returns the rest, or fails and names a link that would break. |
 | `append(tail)` | Joins another pair to the end. |
 | `cut_into_pieces(limit)` | Empties the pair into pieces with at most `limit` items on each side. See Pieces, below. |
+| `blocks_over_limit(limit)` | Returns every block that would stop that, in order. It changes nothing. |
 
 `Cut(left, right)` counts the items before it on each side. Unlinked items can go on either side of a cut, so `cuts()` returns each place as a `Gap` with a `first` and a `last` cut, and each sequence can be cut anywhere between the two.
 
@@ -144,14 +145,16 @@ Pieces are filled from the front. Each ends at the furthest cut on offer that ke
 | Problem | What's wrong |
 |-|-|
 | `:limit_below_one(limit)` | The limit is below 1. That's refused even for an empty pair. There's no upper bound. |
-| `:block_over_limit(block, limit)` | Links tie more items together than fit, as with "read the book" and a limit of 2. `block` is a `Selection` of the first such stretch, which no cut divides. Raise the limit, or unlink some of it, and call again. |
+| `:block_over_limit(block, limit)` | Links tie more items together than fit, as with "read the book" and a limit of 2. `block` is a `Selection` of the first such stretch, which no cut divides. The whole cutting is refused. |
+
+To clear such blocks, list them all with `blocks_over_limit(limit)`, unlink some of each or raise the limit, and then cut. Don't call `cut_into_pieces` again for each one, since every call reads the whole pair. Each block is a `Selection`, as the problem would name it, and unlinking doesn't change their positions. The list is empty just when cutting would succeed, and a limit below 1 is refused in the same way.
 
 ## Speed and memory
 `project`, `cover` and `grow` only visit the items that they select, and their links. `can_cut`, `split_off` and `append` take time in proportion to the tail, and `cuts` visits each item twice. An edit renumbers the links that come after it, so with a million items a side it takes about 30 ms at the start, and under a microsecond at the end unless links reach far back from there. `link` and `unlink` take time in proportion to the links that their two items have.
 
 A revision rebuilds the whole pair, in time that's about in proportion to the items, the links before and after, and the changes, in whatever order. With a million items a side, splitting every fifth takes about 0.3 s, and a single change isn't much quicker. Its record needs memory only for the changes, and answers by a binary search.
 
-`cut_into_pieces` takes time about in proportion to the items and links, however many pieces there are. With a million items a side, it takes 0.1 to 0.2 s.
+`cut_into_pieces` takes time about in proportion to the items and links, however many pieces there are. With a million items a side, it takes 0.1 to 0.2 s. `blocks_over_limit` takes about as long as `cuts`, however many blocks there are.
 
 So on a long pair:
 - To change an item and keep its links, use `get` and not `replace`. To make many other changes throughout, use `revise`.
@@ -189,6 +192,7 @@ Ranges and cuts:
 - Splitting at an offered cut succeeds, and rejoining gives back every item and every link.
 - `cut_into_pieces` puts every item in exactly one piece, in order and with just its own links, and leaves the pair empty. Rejoining the pieces gives back the same pair.
 - No piece is empty, or has more items on a side than the limit. Each ends at the furthest cut that fits, and no other choice of cuts would fit in fewer pieces.
+- `blocks_over_limit` lists every block that's over the limit, once and in order, and no other. It's empty just when `cut_into_pieces` would succeed, and otherwise has the block that the refusal names.
 
 Refusals:
 - A call is refused only for one of these:
@@ -196,7 +200,7 @@ Refusals:
   - a cut that would break a link
   - a split into no pieces, or a merge of no items
   - a revision that has one of the listed faults or clashes
-  - a limit that's below 1, or that no choice of cuts would fit
+  - a limit that's below 1, or for `cut_into_pieces` one that no choice of cuts would fit
 - The checks in the table under Checking first are true just when their calls succeed.
 - A refused call leaves the pair as it was. That doesn't cover new items that you passed to it: those that can't be copied are lost, even from the good changes of a refused revision.
 - A `Problem` gives a true reason: what it names really is missing, would break, is at fault, clashes, or is over the limit and can't be divided. If several things are wrong, it isn't proved which is named.
@@ -211,4 +215,4 @@ These rules are stated as claims, in the calls' own code and in proved.stet. All
 - Speed. test/large.stet runs the calls on a million items a side, and fails if a check takes 10 s of CPU time, where each should take well under one. That catches one of those checks becoming quadratic, but not a few times slower. It doesn't time the slow uses that are described above. The times above were measured, and nothing checks them.
 - Memory. test/memory.stet makes small pairs from long ones by each call that can, and fails if they, a pair that was emptied into pieces or a revision's record hold on to the long ones' memory.
 
-The tests also compare edits, revisions, projection, growth, cuts and pieces with a plain model.
+The tests also compare edits, revisions, projection, growth, cuts, pieces and the blocks over a limit with a plain model.

@@ -16,7 +16,7 @@ import ./core/layout { Piece, are_apart, are_end_to_end, contents, holds }
 import ./core/lineage { Lineage }
 import ./core/owners { Owners }
 import ./core/partners { Partners, is_ascending }
-import ./core/places { are_ascending, are_in_order, are_separate, largest_size }
+import ./core/places { are_ascending, are_in_order, are_separate, are_successive, largest_size }
 import ./core/room { free_spare }
 import ./core/rows { are_mirrored, joins }
 import ./core/trail { Trail }

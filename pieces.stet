@@ -45,6 +45,29 @@ pub fn Linked.cut_into_pieces(edit self, limit: Int) -> List<Linked<T>> fails Pr
   @split_at(bounds)
 }
 
+// Returns every block that would stop `cut_into_pieces`, in order, each as its problem would name
+// it. A limit below 1 is refused.
+pub fn Linked.blocks_over_limit(self, limit: Int) -> List<Selection> fails Problem {
+  claim succeeds == (limit >= 1)
+  claim if fails problem { problem == :limit_below_one(limit) }
+  claim if succeeds { are_successive(result) }
+  claim if succeeds {
+    every block: Selection { result.has(block) == @is_block_over(block, limit) }
+  }
+
+  claim if succeeds and not result.is_empty() {
+    every way: List<Cut> { not @is_way_to_fit(way, limit) }
+  }
+
+  if limit < 1 { fail :limit_below_one(limit) }
+  offered = @cuts()
+  proof gaps_reach_both_ends(self, offered)
+  blocks = fitting.oversized_blocks(offered, limit)
+  proof blocks_lie_between_gaps(self, offered, limit)
+  proof if blocks.first() is some(block) { nothing_fits_past(self, block, limit) }
+  blocks
+}
+
 fn Linked.split_at(edit self, bounds: [Cut]) -> List<Linked<T>> fails Problem {
   spec before = old self
   spec is_way = before.is_way_to_cut(bounds)  // This can't be required (core/checks.stet).

@@ -35,6 +35,17 @@ pub fn cut_and_rejoin(edit pair: Linked<Int>, limit: Int) {
   proof linked.equality_is_by_content(pair, before)
 }
 
+// No block is listed just when cutting succeeds, and a refusal names one that's listed.
+pub fn list_and_cut(edit pair: Linked<Int>, limit: Int) {
+  spec before = old pair
+  claim succeeds == (before.blocks_over_limit(limit) returns [])
+  claim if fails :block_over_limit(block, _) {
+    before.blocks_over_limit(limit) returns blocks and blocks.has(block)
+  }
+
+  _ = pair.cut_into_pieces(limit)
+}
+
 // `get` returns the item that's at that position of that side, and none if there isn't one. A
 // function that lends out a place can't have claims of its own, so they're here.
 pub proof fn get_reads_its_side(pair: Linked<Int>, side: Side, at: Int) {

@@ -1,6 +1,6 @@
 // Chooses where to cut a pair, so that each piece fits a limit.
 
-import ./places { Cut, Gap, Selection, Span, are_in_order }
+import ./places { Cut, Gap, Selection, Span, are_in_order, are_successive }
 
 // What lies between two neighboring gaps can't be divided, and this one is over the limit.
 pub data Oversized { block: Selection }
@@ -17,11 +17,7 @@ pub fn bounds(gaps: [Gap], limit: Int) -> List<Cut> fails Oversized {
   }
 
   claim if fails oversized {
-    any at in 1..gaps.size {
-      oversized.block.left == Span(gaps[at - 1].last.left, gaps[at].first.left)
-        and oversized.block.right == Span(gaps[at - 1].last.right, gaps[at].first.right)
-        and not fits(gaps[at - 1].last, gaps[at].first, limit)
-    }
+    any at in 1..gaps.size { is_oversized_at(gaps, at, oversized.block, limit) }
   }
 
   end = gaps[gaps.size - 1].last
@@ -48,17 +44,45 @@ pub fn bounds(gaps: [Gap], limit: Int) -> List<Cut> fails Oversized {
       right: start.right + min(limit, last.right - start.right),
     }
 
-    if furthest == start {
-      next = gaps[at + 1].first
-      block = Selection { left: Span(start.left, next.left), right: Span(start.right, next.right) }
-      fail Oversized { block }
-    }
+    if furthest == start { fail Oversized { block: between(start, gaps[at + 1].first) } }
 
     chosen.push(furthest)
     start = furthest
   }
 
   chosen
+}
+
+// Returns what lies between each two neighboring gaps, if that's over the limit.
+pub fn oversized_blocks(gaps: [Gap], limit: Int) -> List<Selection> {
+  proved require are_in_order(gaps), gaps.size > 0, gaps[0].first == Cut(0, 0)
+  claim every block: Selection {
+    result.has(block) == any at in 1..gaps.size { is_oversized_at(gaps, at, block, limit) }
+  }
+
+  claim are_successive(result)
+
+  var blocks = List<Selection>()
+  for at in 1..gaps.size {
+    invariant every block: Selection {
+      blocks.has(block) == any done in 1..at { is_oversized_at(gaps, done, block, limit) }
+    }
+
+    invariant are_successive(blocks)
+
+    (start, end) = (gaps[at - 1].last, gaps[at].first)
+    if not is_in_reach(start, end, limit) { blocks.push(between(start, end)) }
+  }
+
+  blocks
+}
+
+// Whether `block` is what lies just before the gap at `at`, and it's over the limit.
+pub spec fn is_oversized_at(gaps: [Gap], at: Int, block: Selection, limit: Int) -> Bool {
+  0 < at < gaps.size
+    and block.left == Span(gaps[at - 1].last.left, gaps[at].first.left)
+    and block.right == Span(gaps[at - 1].last.right, gaps[at].first.right)
+    and not fits(gaps[at - 1].last, gaps[at].first, limit)
 }
 
 // Whether there's a piece from `start` to `end`, with at most `limit` items on each side.
@@ -84,4 +108,8 @@ fn is_in_reach(start: Cut, end: Cut, limit: Int) -> Bool {
   proved require Cut(0, 0).is_at_or_before(start), start.is_at_or_before(end)
 
   end.left - start.left <= limit and end.right - start.right <= limit
+}
+
+fn between(start: Cut, end: Cut) -> Selection {
+  Selection { left: Span(start.left, end.left), right: Span(start.right, end.right) }
 }

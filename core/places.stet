@@ -145,6 +145,15 @@ pub fn Selection.contains(self, inner: Selection) -> Bool {
   @left.contains(inner.left) and @right.contains(inner.right)
 }
 
+// Each selection starts where the earlier ones have ended, or later, in both sequences.
+pub spec fn are_successive(selections: [Selection]) -> Bool {
+  every j, later in selections {
+    every i in 0..j {
+      selections[i].left.end <= later.left.start and selections[i].right.end <= later.right.start
+    }
+  }
+}
+
 // A cut through both sequences, with `left` and `right` items before it.
 pub data Cut { left: Int, right: Int }
 

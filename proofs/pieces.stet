@@ -14,6 +14,43 @@ proof fn gaps_reach_both_ends<T: Owned>(pair: Linked<T>, offered: [Gap]) {
   claim offered[offered.size - 1].last == Cut(pair.size(:left), pair.size(:right))
 }
 
+proof fn blocks_lie_between_gaps<T: Owned>(pair: Linked<T>, offered: [Gap], limit: Int) {
+  require pair.offers(offered), limit >= 1
+  claim every block: Selection {
+    pair.is_block_over(block, limit)
+      == any at in 1..offered.size { fitting.is_oversized_at(offered, at, block, limit) }
+  } by {
+    if pair.is_block_over(block, limit) { block_ends_at_gap(pair, offered, block, limit) }
+  }
+}
+
+proof fn block_ends_at_gap<T: Owned>(
+  pair: Linked<T>,
+  offered: [Gap],
+  block: Selection,
+  limit: Int,
+) {
+  require pair.offers(offered), pair.is_block_over(block, limit), limit >= 1
+  claim any at in 1..offered.size { fitting.is_oversized_at(offered, at, block, limit) }
+
+  start = Cut(block.left.start, block.right.start)
+  end = Cut(block.left.end, block.right.end)
+  from = offered.find_where(gap => gap.has(start)) else never
+  to = offered.find_where(gap => gap.has(end)) else never
+
+  // Within one gap, there would be a cut after the block's first item.
+  prove from != to by {
+    inside = Cut(min(start.left + 1, end.left), min(start.right + 1, end.right))
+    prove if from == to { offered[from].has(inside) and pair.breaks_nothing(inside) }
+  }
+
+  prove from < to
+  prove pair.breaks_nothing(offered[from].last), pair.breaks_nothing(offered[from + 1].first)
+  prove offered[from].last == start
+  prove offered[from + 1].first == end
+  prove fitting.is_oversized_at(offered, from + 1, block, limit)
+}
+
 proof fn nothing_fits_past<T: Owned>(pair: Linked<T>, block: Selection, limit: Int) {
   require pair.is_block_over(block, limit), limit >= 1
   claim every way: List<Cut> { not pair.is_way_to_fit(way, limit) } by {

@@ -34,6 +34,7 @@ calls=(
   '_ = pair.split_off(Cut(at, at))'
   'pair.append(copy pair)'
   '_ = pair.cut_into_pieces(at)'
+  '_ = pair.blocks_over_limit(at)'
 )
 
 for call in "${calls[@]}"; do

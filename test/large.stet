@@ -280,6 +280,22 @@ fn check_pieces() {
   })
 }
 
+fn both_sides(start: Int, end: Int) -> Selection {
+  Selection { left: Span(start, end), right: Span(start, end) }
+}
+
+// Every 100th item has a long link, which makes a block that's over the limit.
+fn check_blocks() {
+  check("list the blocks over the limit, unlink them and cut into pieces", () => {
+    var pair = word_for_word(size)
+    for at in 0..size by 100 { pair.link(Link(at, at + 25)) }
+    blocks = pair.blocks_over_limit(20)
+    for block in blocks { pair.unlink(Link(block.left.start, block.right.end - 1)) }
+    blocks == List.filled_by(10_000, k => both_sides(100 * k, 100 * k + 26))
+      and pair.cut_into_pieces(20).size == 50_000
+  })
+}
+
 fn main() {
   check_swaps()
   check_chain()
@@ -289,4 +305,5 @@ fn main() {
   check_asking()
   check_revised_star()
   check_pieces()
+  check_blocks()
 }

@@ -34,6 +34,7 @@ lines=(
   "project: 0..1 2..3"
   "cover: 0..3"
   "grow: 0..3 0..2"
+  "blocks_over_limit: 0..3 0..2"
   "the block at 0..3 and 0..2 is over the limit of 2, and can't be cut without breaking a link"
   "cut_into_pieces: [10, 1] [12] 1-0 and [11] [5] 0-0 leave 0"
 )

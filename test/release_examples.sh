@@ -86,6 +86,7 @@ pub fn rework(edit pair: Linked<Text>, span: Span, cut: Cut) -> Selection {
   pair.revise([:move(:left, span, 0)])
   tail = pair.split_off(cut)
   pair.append(tail)
+  _ = pair.blocks_over_limit(9)
   for piece in take pair.cut_into_pieces(9) { pair.append(piece) }
   pair.grow(Selection.on(:left, span))
 }

@@ -75,3 +75,38 @@ test "the first such block is named, with the unlinked items inside it and not t
   expect cut(pair, 2) fails :block_over_limit(block, 2)
     and block == Selection { left: Span(1, 2), right: Span(2, 5) }
 }
+
+fn both_sides(start: Int, end: Int) -> Selection {
+  Selection { left: Span(start, end), right: Span(start, end) }
+}
+
+fn two_long_links() -> Linked<Text> {
+  pair_of("a b c d e f g / A B C D E F G", "0-0 1-1 2-2 3-3 4-4 5-5 6-6 0-2 4-6")
+}
+
+test "every block that's over the limit is listed, and cutting names the first" {
+  var pair = two_long_links()
+  expect pair.blocks_over_limit(2) == [both_sides(0, 3), both_sides(4, 7)]
+  expect pair == two_long_links()
+  expect pair.cut_into_pieces(2) fails :block_over_limit(block, 2) and block == both_sides(0, 3)
+}
+
+test "no block is listed if all of them fit, and cutting succeeds" {
+  limit = each(3, Int.max_value())
+  expect two_long_links().blocks_over_limit(limit) == []
+  expect cut(two_long_links(), limit).size == if limit == 3 { 3 } else { 1 }
+}
+
+test "listing refuses a limit below 1, even for an empty pair" {
+  pair = if each(true, false) { empty() } else { two_long_links() }
+  expect pair.blocks_over_limit(0) fails problem and "{problem}" == "the limit of 0 is below 1"
+  limit = each(-1, Int.min_value())
+  expect pair.blocks_over_limit(limit) fails :limit_below_one(named) and named == limit
+}
+
+test "unlinked items only count when they're inside a block" {
+  expect pair_of("a x y b / A", "0-0 3-0").blocks_over_limit(3)
+    == [Selection { left: Span(0, 4), right: Span(0, 1) }]
+  expect pair_of("a b c d e / A", "").blocks_over_limit(1) == []
+  expect empty().blocks_over_limit(1) == []
+}

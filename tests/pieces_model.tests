@@ -1,6 +1,6 @@
 // Compares cutting into pieces with a slow model, which is written from the ticket's words.
 
-import linked { Cut, Linked }
+import linked { Cut, Linked, Selection, Span }
 import ./model { Model, Sketch }
 
 // Every cut that breaks no link, in order of its left position and then its right.
@@ -53,12 +53,32 @@ fn fill(model: Model, limit: Int) -> (List<Linked<Int>>, Cut) {
   (pieces, start)
 }
 
+// The stretches from one cut to the next that have too many items on a side.
+fn blocks_over(model: Model, limit: Int) -> List<Selection> {
+  cuts = safe_cuts(model)
+  var blocks = List<Selection>()
+  for at in 1..cuts.size {
+    (start, end) = (cuts[at - 1], cuts[at])
+    if end.left - start.left > limit or end.right - start.right > limit {
+      blocks.push(Selection {
+        left: Span(start.left, end.left),
+        right: Span(start.right, end.right),
+      })
+    }
+  }
+
+  blocks
+}
+
 fn compare(model: Model, limit: Int) {
   var pair = model.pair()
   (expected, stop) = fill(model, limit)
+  listed = pair.blocks_over_limit(limit)
+  expect listed == blocks_over(model, limit)
   if fewest_pieces(model, limit) is some(count) {
     expect pair.cut_into_pieces(limit) == expected
     expect expected.size == count
+    expect listed == []
     expect pair == Linked<Int>.new([], [], [])
   } else {
     next = safe_cuts(model).first_where(cut => cut.left > stop.left and cut.right > stop.right)
@@ -66,6 +86,7 @@ fn compare(model: Model, limit: Int) {
       and named == limit
       and Cut(block.left.start, block.right.start) == stop
       and Cut(block.left.end, block.right.end) == next
+      and listed.first() == block
     expect pair == model.pair()
   }
 }

@@ -71,6 +71,8 @@ fn make_every_call<T: Owned>(item: fn(Int) -> T, number: fn(T) -> Int) -> List<T
   grown = pair.grow(Selection.on(:left, Span(0, 1)))
   lines.push("grow: {ranges([grown.left, grown.right])}")
 
+  blocks = pair.blocks_over_limit(2).map(block => ranges([block.left, block.right]))
+  lines.push("blocks_over_limit: {blocks.join(" and ")}")
   _ = pair.cut_into_pieces(2) catch problem { lines.push("{problem}") }
   pair.unlink(Link(0, 1))
   pieces = pair.cut_into_pieces(2).map(piece => describe(piece, number))
