@@ -206,6 +206,24 @@ fn check_revisions() {
   })
 }
 
+// This is how README.md says to follow a caret.
+fn check_carets() {
+  count = 200_000
+  check("follow a caret at each position, by the item before it", () => {
+    var pair = word_for_word(count)
+    splits: List<Change<Int>> =
+      List.filled_by(count / 5, k => :replace(:left, Span(5 * k, 5 * k + 1), [-1, -2]))
+    record = pair.revise(splits).record
+    for caret in 1..=count {
+      went = record.locate(:left, Span(caret - 1, caret))
+      if went.last()?.end != caret + (caret + 4) / 5 { return false }
+    }
+
+    record.locate(:left, Span(7, 8)) == [Span(9, 10)]
+      and record.locate(:left, Span(0, 7)) == [Span(0, 9)]
+  })
+}
+
 // The one clash comes last, so all of the list has to be read.
 fn check_asking() {
   pair = word_for_word(size)
@@ -302,6 +320,7 @@ fn main() {
   check_star()
   check_unlinked()
   check_revisions()
+  check_carets()
   check_asking()
   check_revised_star()
   check_pieces()
