@@ -154,11 +154,12 @@ To clear such blocks, list them all with `blocks_over_limit(limit)`, unlink some
 
 A revision rebuilds the whole pair, in time that's about in proportion to the items, the links before and after, and the changes, in whatever order. With a million items a side, splitting every fifth takes about 0.3 s, and a single change isn't much quicker. Its record needs memory only for the changes. `locate` does a binary search, and then takes time for each change inside the range, so a single item is quick and a long range may not be.
 
-`cut_into_pieces` takes time about in proportion to the items and links, however many pieces there are. With a million items a side, it takes 0.1 to 0.2 s. `blocks_over_limit` takes about as long as `cuts`, however many blocks there are.
+`cut_into_pieces` takes time about in proportion to the items and links, however many pieces there are. With a million items a side, it takes 0.1 to 0.2 s. `blocks_over_limit` takes less, however many blocks there are.
 
 So on a long pair:
 - To change an item and keep its links, use `get` and not `replace`. To make many other changes throughout, use `revise`.
 - To follow a caret through a revision, `locate` the one item beside it, and not everything before it. The caret goes to the end of where the item before it went, or to the start of where the one after it went. A deleted item went nowhere, so then use the nearest one that's left. After splitting every fifth of 200,000 words, asking about each single item takes 20 ms in all, and about everything before each takes 15 s or more.
+- To find where it can be cut, call `cuts` once, and don't ask `can_cut` at each position. With 100,000 items a side, the one takes 6 ms, and the other 8 s or more.
 - To cut it into many pieces, use `cut_into_pieces`. With 100,000 items a side in 5,000 pieces, that takes 6 ms, and taking them off the front with `split_off` takes 2 s.
 - To rewrite a long passage, `delete` it and `insert` the new one. A replacement, alone or in a revision, links every new item to every old partner, so for 10,000 linked words it makes 100 million links, in 1.5 GB.
 
