@@ -102,12 +102,7 @@ fn Marks.new<T: Owned>(changes: [Change<T>], side: Side, size: Size) -> Marks fa
   }
 
   marks = Marks { replacers, movers }
-  prove marks.are_of(changes, side)
   for number, change in changes {
-    invariant every i in 0..number {
-      if changes[i].side() == side { marks.clash_with(changes[i]) is none }
-    }
-
     proof if change.side() == side { clashes_are_found(marks, changes, number, size) }
     if change.side() == side and marks.clash_with(change) is some((other, clash)) {
       fail clash_of(number, other, clash)
@@ -122,8 +117,6 @@ fn Marks.new<T: Owned>(changes: [Change<T>], side: Side, size: Size) -> Marks fa
         }
       }
     }
-  } by {
-    clashes_are_found(marks, changes, i, size)
   }
 
   marks

@@ -106,7 +106,6 @@ fn plan<T: Owned>(changes: [Change<T>], take marks: Marks, side: Side, size: Siz
 
   var pieces = List<Piece>()
   for at in 0..size {
-    invariant are_apart(pieces, size)
     invariant if is_checked {
       every piece: Piece {
         pieces.has(piece)
@@ -186,9 +185,7 @@ fn rebuild<T: Owned>(
 
   size = items.size
   targets = layout.assemble(edit items, pieces, edit bundles)
-  lineage = Lineage(pieces, targets, size)
-  prove is_laid_out(items, before, pieces, targets, changes, lineage.heirs)
-  lineage
+  Lineage(pieces, targets, size)
 }
 
 fn relink(

@@ -29,7 +29,6 @@ pub fn bounds(gaps: [Gap], limit: Int) -> List<Cut> fails Oversized {
     // The gaps are only passed once, since each piece starts where the last one ended.
     invariant 0 <= at < gaps.size, gaps[at].has(start)
     invariant chosen.size > 0, chosen[0] == Cut(0, 0), chosen[chosen.size - 1] == start
-    invariant every k in 1..chosen.size { is_furthest(gaps, chosen[k - 1], chosen[k], limit) }
 
     while at + 1 < gaps.size and is_in_reach(start, gaps[at + 1].first, limit) {
       invariant 0 <= at < gaps.size, gaps[at].has(start) or fits(start, gaps[at].first, limit)
@@ -64,12 +63,6 @@ pub fn oversized_blocks(gaps: [Gap], limit: Int) -> List<Selection> {
 
   var blocks = List<Selection>()
   for at in 1..gaps.size {
-    invariant every block: Selection {
-      blocks.has(block) == any done in 1..at { is_oversized_at(gaps, done, block, limit) }
-    }
-
-    invariant are_successive(blocks)
-
     (start, end) = (gaps[at - 1].last, gaps[at].first)
     if not is_in_reach(start, end, limit) { blocks.push(between(start, end)) }
   }

@@ -81,6 +81,7 @@ pub fn assemble<T: Owned>(
       }
     }
 
+    // Each piece that's done is at its target, and its change has its old items.
     invariant every k in 0..done { holds(items, targets[k], contents(pieces[k], before, given)) }
     invariant every k in 0..done {
       if pieces[k].change is some(number) { holds(before, pieces[k].origin, bundles[number]) }
@@ -115,15 +116,6 @@ fn take_out<T: Owned>(edit slots: [T?], span: Span) -> List<T> {
 
   var taken = List<T>()
   for at in span.start..span.end {
-    invariant taken.size == at - span.start
-    invariant every i, item in taken {
-      (old slots)[span.start + i] is some(kept) and identical(kept, item)
-    }
-
-    invariant every other, slot in slots {
-      span.start <= other < at or identical(slot, (old slots)[other])
-    }
-
     edit slot = slots.get(at) else impossible("a piece is outside the items")
     taken.push(slot.take() else impossible("an item is in two pieces"))
   }

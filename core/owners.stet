@@ -19,6 +19,7 @@ pub fn Owners.new(spans: [Span], size: Size) -> Owners fails Overlap {
 
   var numbers = List<Int?>.filled(size, none)
   for number, span in spans {
+    // Each item is marked with the earlier span that has it, so a mark that's found is an overlap.
     invariant every item in 0..size {
       every other: Int {
         (numbers[item] == other) == (0 <= other < number and spans[other].has(item))
