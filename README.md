@@ -49,7 +49,7 @@ A `Linked<T>` has a `:left` and a `:right` side, both with items of type `T`. If
 | `revision_problem(changes)` | Returns the problem that `revise` would be refused with, or none. It changes nothing. |
 | `project(side, span)` | Returns exactly the linked items of the other side, as the fewest ranges, in order. |
 | `cover(side, span)` | Returns the smallest single range around those, or none. |
-| `grow(selection)` | Returns the smallest pair of ranges that contains the selection and that no link leaves. |
+| `grow(selection)` | Returns the smallest pair of ranges that contains the selection and that no link leaves. An empty range holds no items, so the result isn't stretched to reach it. |
 | `cuts()` | Returns every place where both sequences can be cut, in order, including the two ends. |
 | `can_cut(cut)` | Says whether one cut is among those. |
 | `split_off(cut)` | Keeps what's before the cut and returns the rest, or fails and names a link that would break. |
