@@ -1,15 +1,7 @@
-import linked { Link, Linked, Selection, Span }
-import ./samples { links, sentence, words }
-
-// Reads a pair whose sides are written as "a b / A B".
-fn pair_of(sides: Str, ties: Str) -> Linked<Text> {
-  (left, right) = sides.cut('/')
-  Linked.new(words(left), words(right else panic("no slash")), links(ties))
-}
+import linked { Linked, Selection, Span }
+import ./samples { letters, pair_of, sentence }
 
 fn empty() -> Linked<Text> { pair_of("/", "") }
-
-fn letters() -> Linked<Text> { pair_of("a b c d e / A B C D E", "0-0 1-1 2-2 3-3 4-4") }
 
 fn cut(take pair: Linked<Text>, limit: Int) -> List<Linked<Text>> { pair.cut_into_pieces(limit) }
 

@@ -1,18 +1,5 @@
 import linked { Change, Cut, Link, Linked, Problem, Side, Span }
-import ./samples { links, sentence, words }
-
-fn put(side: Side, start: Int, end: Int, text: Str) -> Change<Text> {
-  :replace(side, Span(start, end), words(text))
-}
-
-fn move(side: Side, start: Int, end: Int, place: Int) -> Change<Text> {
-  :move(side, Span(start, end), place)
-}
-
-// This compares the links as each side has them.
-fn pair_of(left: Str, right: Str, ends: Str) -> Linked<Text> {
-  Linked.new(words(left), words(right), links(ends))
-}
+import ./samples { links, move, pair_of, put, sentence, words }
 
 const english = "I have read the book"
 const german = "Ich habe das Buch gelesen"
@@ -30,8 +17,7 @@ test "replacements on both sides all refer to the old positions" {
   var pair = sentence(), backwards = sentence()
   revision = pair.revise(phone_book())
   expect pair == pair_of(
-    "I've just read the phone book",
-    "Ich habe das Telefon Buch gelesen",
+    "I've just read the phone book / Ich habe das Telefon Buch gelesen",
     "0-0 0-1 2-5 3-2 4-3 4-4 5-3 5-4",
   )
   expect revision.removed == [words("book"), [], words("I have"), words("Buch")]
@@ -49,14 +35,14 @@ test "insertions at one place come in list order, between the replacements that 
     put(:left, 2, 2, "C"),
     put(:left, 1, 2, "A"),
   ])
-  expect pair == pair_of("I A B C D the book", german, "0-0 1-1 4-4 5-2 6-3")
+  expect pair == pair_of("I A B C D the book / {german}", "0-0 1-1 4-4 5-2 6-3")
 }
 
 test "moved items keep their links" {
   var pair = sentence()
   expect not pair.can_cut(Cut(3, 3))
   revision = pair.revise([move(:right, 4, 5, 2)])
-  expect pair == pair_of(english, "Ich habe gelesen das Buch", "0-0 1-1 2-2 3-3 4-4")
+  expect pair == pair_of("{english} / Ich habe gelesen das Buch", "0-0 1-1 2-2 3-3 4-4")
   expect pair.cuts().any(gap => gap.has(Cut(3, 3))) and revision.removed == [[]]
   expect revision.record.locate(:right, Span(3, 5)) == [Span(2, 3), Span(4, 5)]
   expect revision.record.locate(:left, Span(1, 3)) == [Span(1, 3)]
@@ -72,17 +58,17 @@ test "changes inside a moved range travel with it, and an insertion at its edge 
   ]
   var pair = sentence(), backwards = sentence()
   record = pair.revise(copy changes).record
-  expect pair == pair_of("the old novel which I have read twice", german, "0-2 2-3 4-0 5-1 6-4")
+  expect pair == pair_of("the old novel which I have read twice / {german}", "0-2 2-3 4-0 5-1 6-4")
   expect record.locate(:left, Span(3, 5)) == [Span(0, 1), Span(2, 3)]
   backwards.revise(changes.reversed())
   expect backwards
-    == pair_of("which the old novel I have read twice", german, "1-2 3-3 4-0 5-1 6-4")
+    == pair_of("which the old novel I have read twice / {german}", "1-2 3-3 4-0 5-1 6-4")
 }
 
 test "two ranges change places around a deletion" {
   var pair = sentence()
   record = pair.revise([move(:left, 0, 2, 5), move(:left, 3, 5, 0), put(:left, 2, 3, "")]).record
-  expect pair == pair_of("the book I have", german, "0-2 1-3 2-0 3-1")
+  expect pair == pair_of("the book I have / {german}", "0-2 1-3 2-0 3-1")
   expect record.locate(:left, Span(2, 3)) == [] and record.locate(:left, Span(0, 5)) == [Span(0, 4)]
   expect record.locate(:left, Span(4, 6)) fails :no_such_range(:left, Span { start: 4, end: 6 })
 }
@@ -98,7 +84,7 @@ test "no changes, or a move to its own edge, leaves the pair as it was" {
 test "a move to its own edge still arrives in list order" {
   var pair = sentence()
   pair.revise([put(:left, 3, 3, "x"), move(:left, 1, 3, 3)])
-  expect pair == pair_of("I x have read the book", german, "0-0 2-1 3-4 4-2 5-3")
+  expect pair == pair_of("I x have read the book / {german}", "0-0 2-1 3-4 4-2 5-3")
 }
 
 test "the record answers for the old pair, whatever is done to the new one" {

@@ -1,4 +1,6 @@
-import linked { Link, Linked }
+// Short ways to write pairs of words and changes to them.
+
+import linked { Change, Link, Linked, Side, Span }
 
 pub fn words(text: Str) -> List<Text> { text.words().map(word => copy word) }
 
@@ -10,9 +12,23 @@ pub fn links(text: Str) -> List<Link> {
   })
 }
 
+// Reads a pair whose sides are written as "a b / A B".
+pub fn pair_of(sides: Str, ties: Str) -> Linked<Text> {
+  (left, right) = sides.cut('/')
+  Linked.new(words(left), words(right else panic("no slash")), links(ties))
+}
+
 // "read" moves to the end, so its link crosses those of "the book".
 pub fn sentence() -> Linked<Text> {
-  left = words("I have read the book")
-  right = words("Ich habe das Buch gelesen")
-  Linked.new(left, right, links("0-0 1-1 2-4 3-2 4-3"))
+  pair_of("I have read the book / Ich habe das Buch gelesen", "0-0 1-1 2-4 3-2 4-3")
+}
+
+pub fn letters() -> Linked<Text> { pair_of("a b c d e / A B C D E", "0-0 1-1 2-2 3-3 4-4") }
+
+pub fn put(side: Side, start: Int, end: Int, text: Str) -> Change<Text> {
+  :replace(side, Span(start, end), words(text))
+}
+
+pub fn move(side: Side, start: Int, end: Int, place: Int) -> Change<Text> {
+  :move(side, Span(start, end), place)
 }

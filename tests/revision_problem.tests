@@ -14,28 +14,28 @@ DropLog is Drops {
 with Drops = DropLog {}
 
 // It can't be copied, and says when it's dropped.
-unique type Token { name: Char } cleanup Drops.note(name)
+unique type NotedToken { name: Char } cleanup Drops.note(name)
 
-fn tokens(names: Str) -> List<Token> { names.char_list().map(name => Token { name }) }
+fn tokens(names: Str) -> List<NotedToken> { names.char_list().map(name => NotedToken { name }) }
 
-fn letters() -> Linked<Token> {
+fn three_tokens() -> Linked<NotedToken> {
   Linked.new(tokens("abc"), tokens("ABC"), links("0-0 1-1 2-2"))
 }
 
-fn put(start: Int, end: Int, names: Str) -> Change<Token> {
+fn put_tokens(start: Int, end: Int, names: Str) -> Change<NotedToken> {
   :replace(:left, Span(start, end), tokens(names))
 }
 
-fn spelled(items: [Token]) -> Text { items.map(token => "{token.name}").join(" ") }
+fn spelled(items: [NotedToken]) -> Text { items.map(token => "{token.name}").join(" ") }
 
-fn describe(pair: Linked<Token>) -> Text {
+fn describe(pair: Linked<NotedToken>) -> Text {
   ties = pair.links().map(link => "{link.left}-{link.right}").join(" ")
   "{spelled(pair.items(:left))} / {spelled(pair.items(:right))}, {ties}"
 }
 
 test "asking first lets a caller correct a range and keep items that can't be copied" {
-  var pair = letters()
-  var changes: List<Change<Token>> = [put(0, 1, "x"), put(5, 6, "y")]
+  var pair = three_tokens()
+  var changes: List<Change<NotedToken>> = [put_tokens(0, 1, "x"), put_tokens(5, 6, "y")]
   expect pair.revision_problem(changes) is some(problem)
     and "{problem}" == "change 1 has a range that doesn't exist"
   expect describe(pair) == "a b c / A B C, 0-0 1-1 2-2" and Drops.names == ""
@@ -48,12 +48,14 @@ test "asking first lets a caller correct a range and keep items that can't be co
 }
 
 test "asking names the clash that the revision does, and only the revision drops the items" {
-  var pair = letters()
-  changes: List<Change<Token>> = [put(0, 2, "x"), put(1, 3, "y")]
+  var pair = three_tokens()
+  changes: List<Change<NotedToken>> = [put_tokens(0, 2, "x"), put_tokens(1, 3, "y")]
   asked = pair.revision_problem(changes) else panic("no problem")
   expect "{asked}" == "changes 0 and 1 clash: they replace the same item" and Drops.names == ""
   expect pair.revise(changes) fails problem and problem == asked
   expect Drops.names == "xy"
 }
 
-test "an empty list of changes has no problem" { expect letters().revision_problem([]) is none }
+test "an empty list of changes has no problem" {
+  expect three_tokens().revision_problem([]) is none
+}
