@@ -1,5 +1,5 @@
 import linked { Cut, Gap, Link, Linked }
-import ./model { Sketch }
+import ./model { Sketch, is_broken }
 import ./samples { links, sentence, words }
 
 fn only(left: Int, right: Int) -> Gap { Gap { first: Cut(left, right), last: Cut(left, right) } }
@@ -23,21 +23,17 @@ test "sequences without links can be cut anywhere" {
   expect Linked.new(words(""), words(""), []).cuts() == [only(0, 0)]
 }
 
-fn is_broken(link: Link, cut: Cut) -> Bool {
-  (link.left < cut.left and link.right >= cut.right)
-    or (link.left >= cut.left and link.right < cut.right)
-}
-
 test "each cut that breaks no link is offered once, and no other is" (sketch: Sketch) {
   model = sketch.model()
   ties = model.links()
+  safe_cuts = model.safe_cuts()
   pair = model.pair()
   gaps = pair.cuts()
   for left in -1..=model.left.size + 1 {
     for right in -1..=model.right.size + 1 {
       cut = Cut(left, right)
       is_inside = 0 <= left <= model.left.size and 0 <= right <= model.right.size
-      is_safe = is_inside and not ties.any(link => is_broken(link, cut))
+      is_safe = safe_cuts.has(cut)
       expect gaps.count(gap => gap.has(cut)) == Int(is_safe)
       expect pair.can_cut(cut) == is_safe
       if is_inside and not is_safe {

@@ -1,7 +1,7 @@
 // A plain model, written from the spec's words. Every item is a unique id, and a link is a pair of
 // ids, so links follow their items without any arithmetic on positions.
 
-import linked { Link, Linked, Side, Span }
+import linked { Cut, Link, Linked, Side, Span }
 
 pub data Model { left: List<Int>, right: List<Int>, ties: List<(Int, Int)>, next_id: Int }
 
@@ -58,6 +58,25 @@ pub fn Model.links(self) -> List<Link> {
 }
 
 pub fn Model.pair(self) -> Linked<Int> { Linked.new(@left, @right, @links()) }
+
+pub fn is_broken(link: Link, cut: Cut) -> Bool {
+  (link.left < cut.left and link.right >= cut.right)
+    or (link.left >= cut.left and link.right < cut.right)
+}
+
+// Every cut that breaks no link, in order of its left position and then its right.
+pub fn Model.safe_cuts(self) -> List<Cut> {
+  links = @links()
+  var cuts = List<Cut>()
+  for left in 0..=@left.size {
+    for right in 0..=@right.size {
+      cut = Cut(left, right)
+      if not links.any(link => is_broken(link, cut)) { cuts.push(cut) }
+    }
+  }
+
+  cuts
+}
 
 // Every range of a sequence, including the empty ones.
 pub fn all_spans(size: Size) -> List<Span> {

@@ -1,34 +1,20 @@
-// Compares cutting into pieces with a slow model, which is written from the ticket's words.
+// Compares cutting into pieces with a slow model of README.md's section on pieces. It tries every
+// cut, and shares no code with the package.
 
 import linked { Cut, Linked, Selection, Span }
 import ./model { Model, Sketch }
 
-// Every cut that breaks no link, in order of its left position and then its right.
-fn safe_cuts(model: Model) -> List<Cut> {
-  ties = model.links()
-  var cuts = List<Cut>()
-  for left in 0..=model.left.size {
-    for right in 0..=model.right.size {
-      if ties.all(link => (link.left < left) == (link.right < right)) {
-        cuts.push(Cut(left, right))
-      }
-    }
-  }
-
-  cuts
-}
-
-fn fits(start: Cut, end: Cut, limit: Int) -> Bool {
+fn is_short_enough(start: Cut, end: Cut, limit: Int) -> Bool {
   0 <= end.left - start.left <= limit and 0 <= end.right - start.right <= limit
 }
 
 // Tries every choice of cuts, and returns none if no choice fits.
 fn fewest_pieces(model: Model, limit: Int) -> Int? {
-  cuts = safe_cuts(model)
+  cuts = model.safe_cuts()
   var reached: List<Cut> = [Cut(0, 0)]
   for count in 0..cuts.size {
     if reached.has(Cut(model.left.size, model.right.size)) { return count }
-    reached = cuts.filter(end => reached.any(start => fits(start, end, limit)))
+    reached = cuts.filter(end => reached.any(start => is_short_enough(start, end, limit)))
   }
 
   none
@@ -43,9 +29,10 @@ fn piece_between(model: Model, start: Cut, end: Cut) -> Linked<Int> {
 
 // Returns the pieces that can be filled from the front, and where the last one ends.
 fn fill(model: Model, limit: Int) -> (List<Linked<Int>>, Cut) {
-  cuts = safe_cuts(model)
+  cuts = model.safe_cuts()
   var pieces = List<Linked<Int>>(), start = Cut(0, 0)
-  while cuts.filter(cut => cut != start and fits(start, cut, limit)).last() is some(end) {
+  while cuts.filter(cut => cut != start and is_short_enough(start, cut, limit)).last()
+      is some(end) {
     pieces.push(piece_between(model, start, end))
     start = end
   }
@@ -55,7 +42,7 @@ fn fill(model: Model, limit: Int) -> (List<Linked<Int>>, Cut) {
 
 // The stretches from one cut to the next that have too many items on a side.
 fn blocks_over(model: Model, limit: Int) -> List<Selection> {
-  cuts = safe_cuts(model)
+  cuts = model.safe_cuts()
   var blocks = List<Selection>()
   for at in 1..cuts.size {
     (start, end) = (cuts[at - 1], cuts[at])
@@ -81,7 +68,7 @@ fn compare(model: Model, limit: Int) {
     expect listed == []
     expect pair == Linked<Int>.new([], [], [])
   } else {
-    next = safe_cuts(model).first_where(cut => cut.left > stop.left and cut.right > stop.right)
+    next = model.safe_cuts().first_where(cut => cut.left > stop.left and cut.right > stop.right)
     expect pair.cut_into_pieces(limit) fails :block_over_limit(block, named)
       and named == limit
       and Cut(block.left.start, block.right.start) == stop

@@ -1,5 +1,5 @@
-// Compares revisions with a plain model, written from the ticket's words. It tries every two
-// changes against each other, and then walks along the old sequence and writes out what it meets.
+// Compares revisions with a plain model of README.md's section on them. It tries every two changes
+// against each other, and then walks along the old sequence and writes out what it meets.
 
 import linked { Change, Clash, Fault, Linked, Problem, Side, Span }
 import ./model { Model, Sketch, all_spans }
