@@ -3,6 +3,7 @@
 
 import linked { Change, Cut, Link, Linked, Problem, Selection, Side, Span }
 import tasks
+import ./common/shapes { both_sides, numbers, word_for_word }
 
 const size = 1_000_000
 
@@ -21,11 +22,9 @@ fn timed<R: Copy + Owned>(title: Str, work: concurrent fn() -> R fails Problem) 
   outcome
 }
 
-fn check(title: Str, holds: concurrent fn() -> Bool fails Problem) {
-  if not timed(title, holds) { panic("wrong answer: {title}") }
+fn check(title: Str, work: concurrent fn() -> Bool fails Problem) {
+  if not timed(title, work) { panic("wrong answer: {title}") }
 }
-
-fn numbers() -> List<Int> { List.filled_by(size, at => at) }
 
 // Neighbors have swapped places, so there's a cut after every second item.
 fn check_swaps() {
@@ -117,7 +116,7 @@ fn check_swaps() {
 // Each link leads to the next, so a selection grows by one item at a time.
 fn check_chain() {
   links = List.filled_by(2 * size - 1, at => Link(at / 2, (at + 1) / 2))
-  pair = timed("build a chain", () => Linked.new(numbers(), numbers(), links))
+  pair = timed("build a chain", () => Linked.new(numbers(size), numbers(size), links))
   all = Span(0, size)
   check("grow along a chain", () => {
     pair.grow(Selection.on(:left, Span(size / 2, size / 2 + 1)))
@@ -133,7 +132,7 @@ fn check_chain() {
 // One item is linked to all of the other side, with the links given in the worst order.
 fn check_star() {
   check("build, split and merge a star", () => {
-    var pair = Linked.new([0], numbers(), List.filled_by(size, at => Link(0, size - 1 - at)))
+    var pair = Linked.new([0], numbers(size), List.filled_by(size, at => Link(0, size - 1 - at)))
     pair.split(:left, 0, [1, 2])
     pair.merge(:right, Span(0, size), 0)
     pair.links() == [Link(0, 0), Link(1, 0)]
@@ -141,19 +140,30 @@ fn check_star() {
 
   check("look up each link of a star", () => {
     links = List.filled_by(size, at => Link(0, at))
-    pair = Linked.new([0], numbers(), links)
+    pair = Linked.new([0], numbers(size), links)
     links.all(link => pair.has_link(link))
   })
 }
 
 fn check_unlinked() {
-  pair = timed("build with no links", () => Linked.new(numbers(), numbers(), []))
+  pair = timed("build with no links", () => Linked.new(numbers(size), numbers(size), []))
   check("find the cuts with no links", () => pair.cuts().size == 1 and pair.can_cut(Cut(0, size)))
 }
 
-fn word_for_word(count: Size) -> Linked<Int> {
-  items = List.filled_by(count, at => at)
-  Linked.new(items, items, List.filled_by(count, at => Link(at, at)))
+// Splits every fifth of the first `count` items on the left in two.
+fn every_fifth_split(count: Size) -> List<Change<Int>> {
+  List.filled_by(count / 5, k => :replace(:left, Span(5 * k, 5 * k + 1), [-1, -2]))
+}
+
+// Moves a whole side to its own end, and replaces each item with itself, in a scattered order.
+fn scattered_changes(side: Side) -> List<Change<Int>> {
+  var changes: List<Change<Int>> = [:move(side, Span(0, size), size)]
+  for i in 0..size {
+    at = i * 618_033 % size
+    changes.push(:replace(side, Span(at, at + 1), [at]))
+  }
+
+  changes
 }
 
 fn check_revisions() {
@@ -161,7 +171,7 @@ fn check_revisions() {
   record = timed("split every fifth item and swap two halves", () => {
     var pair = copy original
     var changes: List<Change<Int>> = [:move(:right, Span(0, 500_000), 1_000_000)]
-    for at in 0..size by 5 { changes.push(:replace(:left, Span(at, at + 1), [-1, -2])) }
+    changes.append(every_fifth_split(size))
     revision = pair.revise(changes)
     is_right = pair.size(:left) == 1_200_000
       and pair.links().size == 1_200_000
@@ -195,13 +205,7 @@ fn check_revisions() {
 
   check("replace each item of a moved range, in a scattered order", () => {
     var pair = copy original
-    var changes: List<Change<Int>> = [:move(:left, Span(0, size), size)]
-    for i in 0..size {
-      at = i * 618_033 % size
-      changes.push(:replace(:left, Span(at, at + 1), [at]))
-    }
-
-    pair.revise(changes)
+    pair.revise(scattered_changes(:left))
     pair == original
   })
 }
@@ -211,9 +215,7 @@ fn check_carets() {
   count = 200_000
   check("follow a caret at each position, by the item before it", () => {
     var pair = word_for_word(count)
-    splits: List<Change<Int>> =
-      List.filled_by(count / 5, k => :replace(:left, Span(5 * k, 5 * k + 1), [-1, -2]))
-    record = pair.revise(splits).record
+    record = pair.revise(every_fifth_split(count)).record
     for caret in 1..=count {
       went = record.locate(:left, Span(caret - 1, caret))
       if went.last()?.end != caret + (caret + 4) / 5 { return false }
@@ -225,15 +227,10 @@ fn check_carets() {
 }
 
 // The one clash comes last, so all of the list has to be read.
-fn check_asking() {
+fn check_revision_problem() {
   pair = word_for_word(size)
   check("ask about a change to each item, in a scattered order", () => {
-    var changes: List<Change<Int>> = [:move(:right, Span(0, size), size)]
-    for i in 0..size {
-      at = i * 618_033 % size
-      changes.push(:replace(:right, Span(at, at + 1), [at]))
-    }
-
+    var changes = scattered_changes(:right)
     if pair.revision_problem(changes) is not none { return false }
     changes.push(:replace(:right, Span(0, size), []))
     pair.revision_problem(changes) == :changes_clash(1, size + 1, :both_replace)
@@ -242,20 +239,20 @@ fn check_asking() {
 
 // There are few links before and after, but a million times a million if the sides take turns.
 fn check_revised_star() {
-  original = Linked.new([0], numbers(), List.filled_by(size, at => Link(0, at)))
-  split_hub: Change<Int> = :replace(:left, Span(0, 1), numbers())
+  original = Linked.new([0], numbers(size), List.filled_by(size, at => Link(0, at)))
+  split_hub: Change<Int> = :replace(:left, Span(0, 1), numbers(size))
   check("split a star's hub and merge the rest", () => {
     var pair = copy original
     record = pair.revise([split_hub, :replace(:right, Span(0, size), [0])]).record
     pair.links() == List.filled_by(size, at => Link(at, 0))
-      and numbers().all(_ => record.locate(:left, Span(0, 1)) == [Span(0, size)])
+      and numbers(size).all(_ => record.locate(:left, Span(0, 1)) == [Span(0, size)])
   })
 
   check("split a star's hub and delete the rest one by one", () => {
     var pair = copy original, changes = [split_hub].list()
     for at in 0..size { changes.push(:replace(:right, Span(at, at + 1), [])) }
     pair.revise(changes)
-    pair == Linked.new(numbers(), [], [])
+    pair == Linked.new(numbers(size), [], [])
   })
 }
 
@@ -279,7 +276,7 @@ fn check_pieces() {
 
   // All of these pieces end in the same gap.
   check("cut into pieces with no links", () => {
-    var pair = Linked.new(numbers(), [0], [])
+    var pair = Linked.new(numbers(size), [0], [])
     pieces = pair.cut_into_pieces(1)
     pieces.size == size and pieces[size - 1] == Linked.new([size - 1], [], [])
   })
@@ -296,10 +293,6 @@ fn check_pieces() {
 
     false
   })
-}
-
-fn both_sides(start: Int, end: Int) -> Selection {
-  Selection { left: Span(start, end), right: Span(start, end) }
 }
 
 // Every 100th item has a long link, which makes a block that's over the limit.
@@ -321,7 +314,7 @@ fn main() {
   check_unlinked()
   check_revisions()
   check_carets()
-  check_asking()
+  check_revision_problem()
   check_revised_star()
   check_pieces()
   check_blocks()

@@ -3,11 +3,12 @@
 
 import linked { Cut, Link, Linked, Problem, Side, Span }
 import tasks
+import ./common/shapes { numbers, word_for_word }
 
 // Returns false, and says why, if the check needs more memory than that.
-fn fits(title: Str, megabytes: Int, holds: concurrent fn() -> Bool fails Problem) -> Bool {
+fn runs_within(title: Str, megabytes: Int, work: concurrent fn() -> Bool fails Problem) -> Bool {
   limits = tasks.Limits { memory: megabytes << 20 }
-  is_right = tasks.isolated(limits, holds) catch tasks.StopReport(report) {
+  is_right = tasks.isolated(limits, work) catch tasks.StopReport(report) {
     Console.print("{title}: {report}")
     return false
   }
@@ -16,15 +17,9 @@ fn fits(title: Str, megabytes: Int, holds: concurrent fn() -> Bool fails Problem
   true
 }
 
-fn numbers(size: Size) -> List<Int> { List.filled_by(size, at => at) }
-
-fn word_for_word(size: Size) -> Linked<Int> {
-  Linked.new(numbers(size), numbers(size), List.filled_by(size, at => Link(at, at)))
-}
-
 // The whole text takes about 2 MB, and so should its sentences.
 fn sentences_fit() -> Bool {
-  fits("cut a text into sentences, first to last", 16, () => {
+  runs_within("cut a text into sentences, first to last", 16, () => {
     var rest = word_for_word(20_000), sentences = List<Linked<Int>>()
     while rest.size(:left) > 0 {
       tail = rest.split_off(Cut(20, 20))
@@ -87,7 +82,7 @@ fn excerpt(take pair: Linked<Int>, call: Call, kept: Kept) -> Linked<Int> {
 // long pair and the excerpts. If each excerpt held on to even one long list, they'd take 16 MB.
 fn excerpts_fit(shape: Shape, call: Call, kept: Kept) -> Bool {
   original = long_pair(shape)
-  fits("keep the {kept} items by {call}, {shape}", 4, () => {
+  runs_within("keep the {kept} items by {call}, {shape}", 4, () => {
     excerpts = List.filled_by(200, _ => excerpt(copy original, call, kept))
     excerpts.all(pair => short <= pair.links().size < 2 * short)
   })
@@ -96,7 +91,7 @@ fn excerpts_fit(shape: Shape, call: Call, kept: Kept) -> Bool {
 // Nor does a pair that was emptied into pieces hold on to anything.
 fn emptied_pairs_fit() -> Bool {
   original = word_for_word(long)
-  fits("keep the pairs that were cut into pieces", 4, () => {
+  runs_within("keep the pairs that were cut into pieces", 4, () => {
     emptied = List.filled_by(200, _ => {
       var pair = copy original
       _ = pair.cut_into_pieces(short)
@@ -110,7 +105,7 @@ fn emptied_pairs_fit() -> Bool {
 // Callers keep records too. If each had an entry for every old item, they'd take 64 MB.
 fn records_fit() -> Bool {
   original = word_for_word(long)
-  fits("keep the records of revisions", 4, () => {
+  runs_within("keep the records of revisions", 4, () => {
     records = List.filled_by(200, _ => {
       var pair = copy original
       pair.revise([

@@ -1,4 +1,5 @@
 import linked { Linked, Selection, Span }
+import /test/common/shapes { both_sides }
 import ./samples { letters, pair_of, sentence }
 
 fn empty() -> Linked<Text> { pair_of("/", "") }
@@ -66,10 +67,6 @@ test "the first such block is named, with the unlinked items inside it and not t
   pair = pair_of("x a y b c d / X Y A1 Z A2 W B", "1-2 1-4 3-6 5-6")
   expect cut(pair, 2) fails :block_over_limit(block, 2)
     and block == Selection { left: Span(1, 2), right: Span(2, 5) }
-}
-
-fn both_sides(start: Int, end: Int) -> Selection {
-  Selection { left: Span(start, end), right: Span(start, end) }
 }
 
 fn two_long_links() -> Linked<Text> {
