@@ -1,6 +1,7 @@
 import linked { Cut, Gap, Link, Linked }
+import /test/common/shapes { both_sides }
 import ./model { Sketch, is_broken }
-import ./samples { links, sentence, words }
+import ./samples { links, move, pair_of, sentence, words }
 
 fn only(left: Int, right: Int) -> Gap { Gap { first: Cut(left, right), last: Cut(left, right) } }
 
@@ -81,4 +82,15 @@ test "splitting at any offered cut and rejoining gives back the same pair" (sket
       }
     }
   }
+}
+
+test "halves that have swapped places have no cut between them, until one is moved back" {
+  var pair = pair_of("a b c d / C D A B", "0-2 1-3 2-0 3-1")
+  expect pair.cuts() == [only(0, 0), only(4, 4)]
+  expect pair.split_off(Cut(2, 2)) fails problem
+    and "{problem}" == "the cut would break the link from 2 to 0"
+  expect pair.blocks_over_limit(3) == [both_sides(0, 4)]
+  pair.revise([move(:right, 2, 4, 0)])
+  expect pair == pair_of("a b c d / A B C D", "0-0 1-1 2-2 3-3")
+  expect pair.cuts() == List.filled_by(5, at => only(at, at))
 }

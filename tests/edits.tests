@@ -1,6 +1,6 @@
-import linked { Link, Linked, Side, Span }
+import linked { Link, Linked, Selection, Side, Span }
 import ./model { Model }
-import ./samples { links, sentence, words }
+import ./samples { links, pair_of, sentence, words }
 
 test "inserted items have no links, and later links move along" {
   var pair = sentence()
@@ -139,4 +139,16 @@ test "an insertion can be deleted, and a split can be merged, without a trace" {
   pair.split(side, at, words("x y z"))
   pair.merge(side, Span(at, at + 3), sentence().items(side)[at])
   expect pair == sentence()
+}
+
+test "an item that's inserted between two with the same partner stays apart from them" {
+  var pair = pair_of("a b / A", "0-0 1-0")
+  pair.insert(:left, 1, words("x"))
+  expect pair == pair_of("a x b / A", "0-0 2-0")
+  expect pair.project(:right, Span(0, 1)) == [Span(0, 1), Span(2, 3)]
+  expect pair.cover(:right, Span(0, 1)) == Span(0, 3)
+  expect pair.grow(Selection.on(:left, Span(1, 2)))
+    == Selection { left: Span(1, 2), right: Span(0, 0) }
+  expect pair.grow(Selection.on(:left, Span(0, 1)))
+    == Selection { left: Span(0, 3), right: Span(0, 1) }
 }

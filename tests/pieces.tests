@@ -1,6 +1,6 @@
-import linked { Linked, Selection, Span }
+import linked { Link, Linked, Selection, Span }
 import /test/common/shapes { both_sides }
-import ./samples { letters, pair_of, sentence }
+import ./samples { letters, links, pair_of, sentence }
 
 fn empty() -> Linked<Text> { pair_of("/", "") }
 
@@ -98,4 +98,16 @@ test "unlinked items only count when they're inside a block" {
     == [Selection { left: Span(0, 4), right: Span(0, 1) }]
   expect pair_of("a b c d e / A", "").blocks_over_limit(1) == []
   expect empty().blocks_over_limit(1) == []
+}
+
+test "unlinking a block's longest link can leave a smaller block that's still over the limit" {
+  var pair = letters()
+  for link in links("0-4 1-3") { pair.link(link) }
+  expect pair.blocks_over_limit(2) == [both_sides(0, 5)]
+  pair.unlink(Link(0, 4))
+  expect pair.blocks_over_limit(2) == [both_sides(1, 4)]
+  pair.unlink(Link(1, 3))
+  expect pair.blocks_over_limit(2) == []
+  expect pair.cut_into_pieces(2)
+    == [pair_of("a b / A B", "0-0 1-1"), pair_of("c d / C D", "0-0 1-1"), pair_of("e / E", "0-0")]
 }

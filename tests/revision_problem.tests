@@ -1,5 +1,5 @@
 import linked { Change, Linked, Span }
-import ./samples { links }
+import ./samples { letters, links, move, put }
 
 port Drops {
   note(name: Char)
@@ -58,4 +58,38 @@ test "asking names the clash that the revision does, and only the revision drops
 
 test "an empty list of changes has no problem" {
   expect three_tokens().revision_problem([]) is none
+}
+
+// Returns the words of the problem, which asking and revising have to agree on.
+fn problem_with(changes: List<Change<Text>>) -> Text {
+  var pair = letters()
+  asked = pair.revision_problem(changes) else panic("no problem")
+  expect pair.revise(changes) fails problem and problem == asked
+  "{asked}"
+}
+
+test "each clash is put in its own words" {
+  start = "changes 0 and 1 clash:"
+  expect problem_with([move(:left, 0, 2, 5), move(:left, 1, 3, 4)])
+    == "{start} they move the same item"
+  expect problem_with([move(:left, 0, 2, 5), put(:left, 1, 3, "x")])
+    == "{start} one replaces items both inside and outside a range that the other moves"
+  expect problem_with([put(:left, 1, 3, ""), put(:left, 2, 2, "x")])
+    == "{start} one inserts inside a range that the other replaces"
+  expect problem_with([move(:left, 0, 1, 3), put(:left, 2, 4, "")])
+    == "{start} one moves items into a range that the other replaces"
+  expect problem_with([move(:left, 0, 1, 3), move(:left, 2, 4, 5)])
+    == "{start} one moves items into a range that the other moves"
+}
+
+test "a fault is named before any clash, and a clash on the left before one on the right" {
+  var changes: List<Change<Text>> = [
+    put(:right, 0, 2, ""),
+    put(:right, 1, 3, ""),
+    put(:left, 0, 2, ""),
+    put(:left, 1, 3, ""),
+  ]
+  expect problem_with(changes) == "changes 2 and 3 clash: they replace the same item"
+  changes.push(move(:left, 4, 4, 9))
+  expect problem_with(changes) == "change 4 has a place that doesn't exist"
 }

@@ -1,5 +1,5 @@
-import linked { Change, Cut, Link, Linked, Problem, Side, Span }
-import ./samples { links, move, pair_of, put, sentence, words }
+import linked { Change, Cut, Gap, Link, Linked, Problem, Side, Span }
+import ./samples { letters, links, move, pair_of, put, sentence, words }
 
 const english = "I have read the book"
 const german = "Ich habe das Buch gelesen"
@@ -157,4 +157,21 @@ test "a move that's wrong by itself refuses the whole revision" {
     == :bad_change(0, :no_such_place)
   expect refusal([move(:left, 2, 2, 0)]) == :bad_change(0, :moves_nothing)
   expect refusal([put(:left, 0, 1, "We"), move(:right, 4, 6, 0)]) == :bad_change(1, :no_such_range)
+}
+
+test "a move that arrives at the edge of a moved range stays behind" {
+  var pair = letters()
+  record = pair.revise([move(:left, 0, 2, 5), move(:left, 3, 4, 2)]).record
+  expect pair == pair_of("d c e a b / A B C D E", "0-3 1-2 2-4 3-0 4-1")
+  expect record.locate(:left, Span(1, 4)) == [Span(0, 2), Span(4, 5)]
+}
+
+test "deleting a whole side leaves the other with no links, so it can be cut anywhere" {
+  var pair = letters()
+  revision = pair.revise([put(:left, 0, 5, "")])
+  expect revision.removed == [words("a b c d e")] and pair == pair_of("/ A B C D E", "")
+  expect revision.record.locate(:left, Span(0, 5)) == []
+  expect revision.record.locate(:right, Span(0, 5)) == [Span(0, 5)]
+  expect pair.cuts() == [Gap { first: Cut(0, 0), last: Cut(0, 5) }]
+  expect pair.cut_into_pieces(2) == [pair_of("/ A B", ""), pair_of("/ C D", ""), pair_of("/ E", "")]
 }
