@@ -83,7 +83,7 @@ pub spec fn Linked.is_reason_not_to_cut(self, problem: Problem, cut: Cut) -> Boo
   }
 }
 
-// A broken link has one end after the cut, so this only looks there. Taking many small pieces off
+// A broken link has one end after the cut, so this only looks there. Taking many small pairs off
 // the end then costs no more than their sizes.
 fn Linked.cut_refusal(self, cut: Cut) -> Problem? {
   claim (result is none) == @breaks_nothing(cut)

@@ -77,7 +77,8 @@ pub fn Linked.delete(edit self, side: Side, span: Span) -> ignorable List<T> fai
   @replace(side, span, [])
 }
 
-// Replaces one item with its pieces. Every piece gets all of its links.
+// Replaces one item with its parts, each of which gets all of its links. The name `pieces` is
+// public, here and in `:no_pieces`, and has nothing to do with `cut_into_pieces`.
 pub fn Linked.split(edit self, side: Side, at: Int, take pieces: List<T>) fails Problem {
   spec before = old self
   spec count = old pieces.size

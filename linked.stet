@@ -10,13 +10,15 @@ must not panic
 
 import ./core/checks { impossible }
 import ./core/closure
-import ./core/fitting { fits }
+import ./core/fitting { is_within_limit }
 import ./core/gaps
-import ./core/layout { Piece, are_apart, are_end_to_end, contents, holds }
+import ./core/layout { Segment, are_apart, are_end_to_end, contents }
 import ./core/lineage { Lineage }
 import ./core/owners { Owners }
 import ./core/partners { Partners, is_ascending }
-import ./core/places { are_ascending, are_in_order, are_separate, are_successive, largest_size }
+import ./core/places {
+  are_ascending, are_in_order, are_separate, are_successive, has_slice, largest_size,
+}
 import ./core/room { free_spare }
 import ./core/rows { are_mirrored, joins }
 import ./core/trail { Trail }

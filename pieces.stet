@@ -42,7 +42,7 @@ pub fn Linked.cut_into_pieces(edit self, limit: Int) -> List<Linked<T>> fails Pr
   }
 
   proof filling_takes_fewest(self, offered, bounds, limit)
-  @split_at(bounds)
+  @cut_along(bounds)
 }
 
 // Returns every block that would stop `cut_into_pieces`, in order, each as its problem would name
@@ -68,7 +68,7 @@ pub fn Linked.blocks_over_limit(self, limit: Int) -> List<Selection> fails Probl
   blocks
 }
 
-fn Linked.split_at(edit self, bounds: [Cut]) -> List<Linked<T>> fails Problem {
+fn Linked.cut_along(edit self, bounds: [Cut]) -> List<Linked<T>> fails Problem {
   spec before = old self
   spec is_way = before.is_way_to_cut(bounds)  // This can't be required (core/checks.stet).
   claim if is_way { succeeds and before.is_cut_into(result, bounds) }
@@ -105,14 +105,16 @@ pub spec fn Linked.is_way_to_cut(self, way: [Cut]) -> Bool {
 }
 
 pub spec fn Linked.is_way_to_fit(self, way: [Cut], limit: Int) -> Bool {
-  @is_way_to_cut(way) and every k in 1..way.size { fits(way[k - 1], way[k], limit) }
+  @is_way_to_cut(way) and every k in 1..way.size { is_within_limit(way[k - 1], way[k], limit) }
 }
 
 // No piece could have gone further on either side, and still fit.
 pub spec fn Linked.is_filled_from_front(self, way: [Cut], limit: Int) -> Bool {
   every k in 1..way.size {
     every cut: Cut {
-      if @breaks_nothing(cut) and fits(way[k - 1], cut, limit) { cut.is_at_or_before(way[k]) }
+      if @breaks_nothing(cut) and is_within_limit(way[k - 1], cut, limit) {
+        cut.is_at_or_before(way[k])
+      }
     }
   }
 }
@@ -125,8 +127,8 @@ pub spec fn Linked.is_cut_into(self, pieces: [Linked<T>], way: [Cut]) -> Bool {
 
 // Whether this has just the items of `whole` between two cuts, and all of their links.
 pub spec fn Linked.is_part_of(self, whole: Linked<T>, start: Cut, end: Cut) -> Bool {
-  holds(whole.items(:left), Span(start.left, end.left), @items(:left))
-    and holds(whole.items(:right), Span(start.right, end.right), @items(:right))
+  has_slice(whole.items(:left), Span(start.left, end.left), @items(:left))
+    and has_slice(whole.items(:right), Span(start.right, end.right), @items(:right))
     and every left: Int, right: Int {
       @joins(:left, left, right)
         == (0 <= left < @size(:left) and whole.joins(:left, start.left + left, start.right + right))

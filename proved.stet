@@ -125,15 +125,15 @@ pub fn insert_and_delete(edit pair: Linked<Int>, side: Side, at: Int, items: [In
   proof linked.equality_is_by_content(pair, before)
 }
 
-// Merging the pieces of a split item gives back the same pair.
-pub fn split_and_merge(edit pair: Linked<Int>, side: Side, at: Int, pieces: [Int]) {
+// Merging the parts of a split item gives back the same pair.
+pub fn split_and_merge(edit pair: Linked<Int>, side: Side, at: Int, parts: [Int]) {
   spec before = old pair
-  claim succeeds == not (before.has_item(side, at) and pieces.is_empty())
+  claim succeeds == not (before.has_item(side, at) and parts.is_empty())
   claim pair == before
 
   item = copy pair.get(side, at) else return
-  pair.split(side, at, copy pieces)
-  pair.merge(side, Span(at, at + pieces.size), item)
+  pair.split(side, at, copy parts)
+  pair.merge(side, Span(at, at + parts.size), item)
   proof linked.equality_is_by_content(pair, before)
 }
 

@@ -102,14 +102,14 @@ pub spec fn Linked.is_as_recorded(
 
   // An item that isn't replaced went to one position, and it's there.
   are_kept = every was, item in before.items(side) {
-    holds(@items(side), record.heirs(side, was), [item])
+    has_slice(@items(side), record.heirs(side, was), [item])
       or any change in changes { change.replaced(side).has(was) }
   }
 
   // One that's replaced went to just the items that replaced it.
   are_replaced = every change in changes {
     every was in change.replaced(side).start..change.replaced(side).end {
-      holds(@items(side), record.heirs(side, was), change.items())
+      has_slice(@items(side), record.heirs(side, was), change.items())
     }
   }
 
@@ -135,7 +135,7 @@ pub spec fn Linked.is_as_recorded(
   are_kept and are_replaced and are_distinct and are_all
 }
 
-// Whether one side is its pieces put end to end, and the record says where each of them is.
+// Whether one side is its segments put end to end, and the record says where each of them is.
 pub spec fn Linked.has_items_revised(
   self,
   before: Linked<T>,
@@ -143,12 +143,12 @@ pub spec fn Linked.has_items_revised(
   changes: [Change<T>],
   record: Record,
 ) -> Bool {
-  any pieces: List<Piece>, targets: List<Span> {
-    are_pieces(pieces, changes, side, before.size(side))
+  any segments: List<Segment>, targets: List<Span> {
+    are_segments(segments, changes, side, before.size(side))
       and is_laid_out(
         @items(side),
         before.items(side),
-        pieces,
+        segments,
         targets,
         changes,
         record.trail(side).heirs,
@@ -159,43 +159,57 @@ pub spec fn Linked.has_items_revised(
 spec fn is_laid_out<T: Owned>(
   items: [T],
   before: [T],
-  pieces: [Piece],
+  segments: [Segment],
   targets: [Span],
   changes: [Change<T>],
   heirs: [Span],
 ) -> Bool {
-  targets.size == pieces.size and are_end_to_end(targets, items.size) and every k, piece in pieces {
-    holds(items, targets[k], contents(piece, before, changes.map(change => change.items())))
-      and every was in piece.origin.start..piece.origin.end { heirs.get(was) == targets[k] }
-  }
-}
-
-// There's one piece for each replacement and one for each item that isn't replaced, and they're in
-// order.
-spec fn are_pieces<T: Owned>(pieces: [Piece], changes: [Change<T>], side: Side, size: Int) -> Bool {
-  (every piece: Piece { pieces.has(piece) == is_piece(piece, changes, side, size) })
-    and every j, piece in pieces {
-      every i in 0..j { goes_before(pieces[i], piece, changes, side) }
+  targets.size == segments.size
+    and are_end_to_end(targets, items.size)
+    and every k, segment in segments {
+      has_slice(items, targets[k], contents(segment, before, changes.map(change => change.items())))
+        and every was in segment.origin.start..segment.origin.end { heirs.get(was) == targets[k] }
     }
 }
 
-spec fn is_piece<T: Owned>(piece: Piece, changes: [Change<T>], side: Side, size: Int) -> Bool {
-  at = piece.origin.start
-  if piece.change is some(number) {
+// There's one segment for each replacement and one for each item that isn't replaced, and they're
+// in order.
+spec fn are_segments<T: Owned>(
+  segments: [Segment],
+  changes: [Change<T>],
+  side: Side,
+  size: Int,
+) -> Bool {
+  (every segment: Segment {
+    segments.has(segment) == is_segment(segment, changes, side, size)
+  })
+    and every j, segment in segments {
+      every i in 0..j { goes_before(segments[i], segment, changes, side) }
+    }
+}
+
+spec fn is_segment<T: Owned>(
+  segment: Segment,
+  changes: [Change<T>],
+  side: Side,
+  size: Int,
+) -> Bool {
+  at = segment.origin.start
+  if segment.change is some(number) {
     0 <= number < changes.size
       and changes[number] is :replace(own_side, span, _)
       and own_side == side
-      and span == piece.origin
+      and span == segment.origin
   } else {
     0 <= at < size
-      and piece.origin.end == at + 1
+      and segment.origin.end == at + 1
       and every change in changes { not change.replaced(side).has(at) }
   }
 }
 
-// Pieces that travel together keep their order, and so do those that stay. Otherwise one that
+// Segments that travel together keep their order, and so do those that stay. Otherwise one that
 // travels is where its move arrives.
-spec fn goes_before<T: Owned>(a: Piece, b: Piece, changes: [Change<T>], side: Side) -> Bool {
+spec fn goes_before<T: Owned>(a: Segment, b: Segment, changes: [Change<T>], side: Side) -> Bool {
   if carrier(a, changes, side) == carrier(b, changes, side) {
     own_spot(a).is_before(own_spot(b))
   } else {
@@ -203,14 +217,14 @@ spec fn goes_before<T: Owned>(a: Piece, b: Piece, changes: [Change<T>], side: Si
   }
 }
 
-// The move that a piece travels with.
-spec fn carrier<T: Owned>(piece: Piece, changes: [Change<T>], side: Side) -> Int? {
+// The move that a segment travels with.
+spec fn carrier<T: Owned>(segment: Segment, changes: [Change<T>], side: Side) -> Int? {
   changes.find_where(change => {
     moved = change.moved(side)
-    if piece.origin.is_empty() {
-      moved.surrounds(piece.origin.start)
+    if segment.origin.is_empty() {
+      moved.surrounds(segment.origin.start)
     } else {
-      moved.contains(piece.origin)
+      moved.contains(segment.origin)
     }
   })
 }
@@ -225,18 +239,18 @@ spec fn Spot.is_before(self, other: Spot) -> Bool {
   number < other_number
 }
 
-spec fn own_spot(piece: Piece) -> Spot {
+spec fn own_spot(segment: Segment) -> Spot {
   Spot {
-    place: piece.origin.start,
-    arrival: if piece.origin.is_empty() { piece.change } else { none },
+    place: segment.origin.start,
+    arrival: if segment.origin.is_empty() { segment.change } else { none },
   }
 }
 
-spec fn final_spot<T: Owned>(piece: Piece, changes: [Change<T>], side: Side) -> Spot {
-  if carrier(piece, changes, side) is some(number) and changes[number] is :move(_, _, place) {
+spec fn final_spot<T: Owned>(segment: Segment, changes: [Change<T>], side: Side) -> Spot {
+  if carrier(segment, changes, side) is some(number) and changes[number] is :move(_, _, place) {
     Spot { place, arrival: number }
   } else {
-    own_spot(piece)
+    own_spot(segment)
   }
 }
 

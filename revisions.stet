@@ -26,7 +26,7 @@ pub fn Linked.revise(edit self, take changes: List<Change<T>>) -> ignorable Revi
   claim if succeeds {
     result.removed.size == given.size and every number, change in given {
       if change is :replace(side, span, _) {
-        holds(before.items(side), span, result.removed[number])
+        has_slice(before.items(side), span, result.removed[number])
       } else {
         result.removed[number].size == 0
       }
@@ -40,8 +40,8 @@ pub fn Linked.revise(edit self, take changes: List<Change<T>>) -> ignorable Revi
   claim if succeeds { @has_links_revised(before, result.record) }
 
   (left_marks, right_marks) = @check_changes(changes)
-  left_pieces = plan(changes, left_marks, :left, @size(:left))
-  right_pieces = plan(changes, right_marks, :right, @size(:right))
+  left_segments = plan(changes, left_marks, :left, @size(:left))
+  right_segments = plan(changes, right_marks, :right, @size(:right))
 
   // Each change's bundle starts as its new items, and ends as the old ones that it took out.
   var bundles = List<List<T>>()
@@ -52,11 +52,14 @@ pub fn Linked.revise(edit self, take changes: List<Change<T>>) -> ignorable Revi
     bundles.push(change.into_items())
   }
 
-  left = rebuild(edit @left.items, left_pieces, edit bundles, proof_only(given))
-  right = rebuild(edit @right.items, right_pieces, edit bundles, proof_only(given))
+  left = rebuild(edit @left.items, left_segments, edit bundles, proof_only(given))
+  right = rebuild(edit @right.items, right_segments, edit bundles, proof_only(given))
   prove every number, change in given {
     if change is :replace(side, origin, _) {
-      (if side == :left { left_pieces } else { right_pieces }).has(Piece { origin, change: number })
+      (if side == :left { left_segments } else { right_segments }).has(Segment {
+        origin,
+        change: number,
+      })
     }
   }
 
@@ -94,56 +97,61 @@ fn Linked.check_changes(self, changes: [Change<T>]) -> (Marks, Marks) fails Prob
   (Marks(changes, :left, @size(:left)), Marks(changes, :right, @size(:right)))
 }
 
-// Returns the pieces of one side in their new order.
-fn plan<T: Owned>(changes: [Change<T>], take marks: Marks, side: Side, size: Size) -> List<Piece> {
+// Returns the segments of one side in their new order.
+fn plan<T: Owned>(
+  changes: [Change<T>],
+  take marks: Marks,
+  side: Side,
+  size: Size,
+) -> List<Segment> {
   // This can't be required (core/checks.stet).
   spec is_checked = are_sound(changes, side, size)
     and are_compatible(changes, side)
     and (old marks).are_of(changes, side)
   claim if is_checked {
-    are_pieces(result, changes, side, size) and are_apart(result, size)
+    are_segments(result, changes, side, size) and are_apart(result, size)
   }
 
-  var pieces = List<Piece>()
+  var segments = List<Segment>()
   for at in 0..size {
     invariant if is_checked {
-      every piece: Piece {
-        pieces.has(piece)
-          == (is_piece(piece, changes, side, size)
-            and piece.change is none
-            and piece.origin.start < at)
+      every segment: Segment {
+        segments.has(segment)
+          == (is_segment(segment, changes, side, size)
+            and segment.change is none
+            and segment.origin.start < at)
       }
     }
 
     if marks.replacers.of(at) is none {
-      pieces.push(Piece { origin: Span(at, at + 1), change: none })
+      segments.push(Segment { origin: Span(at, at + 1), change: none })
     }
   }
 
   for number, change in changes {
-    invariant if is_checked { are_apart(pieces, size) }
+    invariant if is_checked { are_apart(segments, size) }
     invariant if is_checked {
-      every piece: Piece {
-        pieces.has(piece)
-          == (is_piece(piece, changes, side, size) and (piece.change else -1) < number)
+      every segment: Segment {
+        segments.has(segment)
+          == (is_segment(segment, changes, side, size) and (segment.change else -1) < number)
       }
     }
 
     if change is :replace(own_side, origin, _) and own_side == side {
-      pieces.push(Piece { origin, change: number })
+      segments.push(Segment { origin, change: number })
     }
   }
 
-  proof if is_checked { rank_is_the_order(pieces, marks, changes, side, size) }
-  pieces.sorted_by(piece => rank(piece, changes, marks.movers))
+  proof if is_checked { rank_is_the_order(segments, marks, changes, side, size) }
+  segments.sorted_by(segment => rank(segment, changes, marks.movers))
 }
 
-// Pieces go in order of place, and then of turn. Insertions and moves take their turns at a place
-// in list order, and last comes the piece whose old items start there. Pieces that travel share
+// Segments go in order of place, and then of turn. Insertions and moves take their turns at a place
+// in list order, and last comes the segment whose old items start there. Segments that travel share
 // their move's place and turn, so their own come next.
-fn rank<T: Owned>(piece: Piece, changes: [Change<T>], movers: Owners) -> (Int, Int, Int, Int) {
-  start = piece.origin.start
-  (turn, carrier) = if piece.origin.is_empty() and piece.change is some(number) {
+fn rank<T: Owned>(segment: Segment, changes: [Change<T>], movers: Owners) -> (Int, Int, Int, Int) {
+  start = segment.origin.start
+  (turn, carrier) = if segment.origin.is_empty() and segment.change is some(number) {
     (number, movers.around(start))
   } else {
     (changes.size, movers.of(start))
@@ -158,34 +166,34 @@ fn rank<T: Owned>(piece: Piece, changes: [Change<T>], movers: Owners) -> (Int, I
 
 fn rebuild<T: Owned>(
   edit items: List<T>,
-  pieces: [Piece],
+  segments: [Segment],
   edit bundles: [List<T>],
   changes: ProofOnly<List<Change<T>>>,
 ) -> Lineage {
   spec before = old items
-  proved require are_apart(pieces, items.size), bundles.size == changes.size
-  proved require every piece in pieces {
-    if piece.change is some(number) {
+  proved require are_apart(segments, items.size), bundles.size == changes.size
+  proved require every segment in segments {
+    if segment.change is some(number) {
       0 <= number < bundles.size and identical(bundles[number], changes[number].items())
     }
   }
 
   claim result.heirs.size == before.size, result.origins.size == items.size
   claim any targets: List<Span> {
-    is_laid_out(items, before, pieces, targets, changes, result.heirs)
+    is_laid_out(items, before, segments, targets, changes, result.heirs)
   }
 
-  claim every piece in pieces {
-    if piece.change is some(number) { holds(before, piece.origin, bundles[number]) }
+  claim every segment in segments {
+    if segment.change is some(number) { has_slice(before, segment.origin, bundles[number]) }
   }
 
   claim every number, bundle in bundles {
-    identical(bundle, (old bundles)[number]) or any piece in pieces { piece.change == number }
+    identical(bundle, (old bundles)[number]) or any segment in segments { segment.change == number }
   }
 
   size = items.size
-  targets = layout.assemble(edit items, pieces, edit bundles)
-  Lineage(pieces, targets, size)
+  targets = layout.assemble(edit items, segments, edit bundles)
+  Lineage(segments, targets, size)
 }
 
 fn relink(

@@ -31,7 +31,8 @@ pub fn bounds(gaps: [Gap], limit: Int) -> List<Cut> fails Oversized {
     invariant chosen.size > 0, chosen[0] == Cut(0, 0), chosen[chosen.size - 1] == start
 
     while at + 1 < gaps.size and is_in_reach(start, gaps[at + 1].first, limit) {
-      invariant 0 <= at < gaps.size, gaps[at].has(start) or fits(start, gaps[at].first, limit)
+      invariant 0 <= at < gaps.size,
+        gaps[at].has(start) or is_within_limit(start, gaps[at].first, limit)
 
       at += 1
     }
@@ -75,17 +76,17 @@ pub spec fn is_oversized_at(gaps: [Gap], at: Int, block: Selection, limit: Int) 
   0 < at < gaps.size
     and block.left == Span(gaps[at - 1].last.left, gaps[at].first.left)
     and block.right == Span(gaps[at - 1].last.right, gaps[at].first.right)
-    and not fits(gaps[at - 1].last, gaps[at].first, limit)
+    and not is_within_limit(gaps[at - 1].last, gaps[at].first, limit)
 }
 
 // Whether there's a piece from `start` to `end`, with at most `limit` items on each side.
-pub spec fn fits(start: Cut, end: Cut, limit: Int) -> Bool {
+pub spec fn is_within_limit(start: Cut, end: Cut, limit: Int) -> Bool {
   0 <= end.left - start.left <= limit and 0 <= end.right - start.right <= limit
 }
 
 // The piece fits and isn't empty, it ends at a cut on offer, and no other that fits goes further.
 pub spec fn is_furthest(gaps: [Gap], start: Cut, end: Cut, limit: Int) -> Bool {
-  fits(start, end, limit)
+  is_within_limit(start, end, limit)
     and end != start
     and (any gap in gaps { gap.has(end) })
     and every gap in gaps {

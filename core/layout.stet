@@ -1,18 +1,18 @@
-// Builds a revised sequence from its pieces.
+// Builds a revised sequence from its segments.
 
 import ./checks { impossible }
-import ./places { Span, any_has }
+import ./places { Span, any_has, has_slice }
 
 // A part of a revised sequence, which stands for the old items in `origin`. It's what one change
 // puts in their place, or else one item that's kept.
-pub data Piece { origin: Span, change: Int? }
+pub data Segment { origin: Span, change: Int? }
 
-// The pieces are from `size` old items, and no two have an item or a change in common.
-pub spec fn are_apart(pieces: [Piece], size: Int) -> Bool {
-  every j, piece in pieces {
-    0 <= piece.origin.start <= piece.origin.end <= size and every i in 0..j {
-      not pieces[i].origin.meets(piece.origin)
-        and (piece.change is none or pieces[i].change != piece.change)
+// The segments are from `size` old items, and no two have an item or a change in common.
+pub spec fn are_apart(segments: [Segment], size: Int) -> Bool {
+  every j, segment in segments {
+    0 <= segment.origin.start <= segment.origin.end <= size and every i in 0..j {
+      not segments[i].origin.meets(segment.origin)
+        and (segment.change is none or segments[i].change != segment.change)
     }
   }
 }
@@ -24,44 +24,42 @@ pub spec fn are_end_to_end(spans: [Span], size: Int) -> Bool {
   }) and every at in 0..size { any_has(spans, at) }
 }
 
-// Whether `span` is a range of `items` that has just these `contents`.
-pub spec fn holds<T: Exact>(items: [T], span: Span, contents: [T]) -> Bool {
-  0 <= span.start <= span.end <= items.size and identical(items[span.start..span.end], contents)
-}
-
-// What a piece is made of, given the old items and the new ones of each change.
-pub spec fn contents<T: Exact>(piece: Piece, items: [T], bundles: [List<T>]) -> [T] {
-  if piece.change is some(number) {
+// What a segment is made of, given the old items and the new ones of each change.
+pub spec fn contents<T: Exact>(segment: Segment, items: [T], bundles: [List<T>]) -> [T] {
+  if segment.change is some(number) {
     if 0 <= number < bundles.size { bundles[number] } else { [] }
-  } else if 0 <= piece.origin.start <= piece.origin.end <= items.size {
-    items[piece.origin.start..piece.origin.end]
+  } else if 0 <= segment.origin.start <= segment.origin.end <= items.size {
+    items[segment.origin.start..segment.origin.end]
   } else {
     []
   }
 }
 
-// Puts the pieces together in order, and returns where each one now is. A piece that has a change
-// trades its old items for that change's bundle, so no item is ever copied.
+// Puts the segments together in order, and returns where each one now is. A segment that has a
+// change trades its old items for that change's bundle, so no item is ever copied.
 pub fn assemble<T: Owned>(
   edit items: List<T>,
-  pieces: [Piece],
+  segments: [Segment],
   edit bundles: [List<T>],
 ) -> List<Span> {
   spec before = old items
   spec given = old bundles
-  proved require are_apart(pieces, items.size)
-  proved require every piece in pieces {
-    if piece.change is some(number) { 0 <= number < bundles.size }
+  proved require are_apart(segments, items.size)
+  proved require every segment in segments {
+    if segment.change is some(number) { 0 <= number < bundles.size }
   }
 
-  claim result.size == pieces.size, are_end_to_end(result, items.size)
-  claim every k, piece in pieces { holds(items, result[k], contents(piece, before, given)) }
-  claim every piece in pieces {
-    if piece.change is some(number) { holds(before, piece.origin, bundles[number]) }
+  claim result.size == segments.size, are_end_to_end(result, items.size)
+  claim every k, segment in segments {
+    has_slice(items, result[k], contents(segment, before, given))
+  }
+
+  claim every segment in segments {
+    if segment.change is some(number) { has_slice(before, segment.origin, bundles[number]) }
   }
 
   claim every number, bundle in bundles {
-    identical(bundle, given[number]) or any piece in pieces { piece.change == number }
+    identical(bundle, given[number]) or any segment in segments { segment.change == number }
   }
 
   var slots = List<T?>()
@@ -73,26 +71,31 @@ pub fn assemble<T: Owned>(
   }
 
   var targets = List<Span>()
-  for done, piece in pieces {
+  for done, segment in segments {
     invariant slots.size == before.size, targets.size == done, are_end_to_end(targets, items.size)
-    invariant every k in done..pieces.size {
-      every at in pieces[k].origin.start..pieces[k].origin.end {
+    invariant every k in done..segments.size {
+      every at in segments[k].origin.start..segments[k].origin.end {
         slots[at] is some(kept) and identical(kept, before[at])
       }
     }
 
-    // Each piece that's done is at its target, and its change has its old items.
-    invariant every k in 0..done { holds(items, targets[k], contents(pieces[k], before, given)) }
+    // Each segment that's done is at its target, and its change has its old items.
     invariant every k in 0..done {
-      if pieces[k].change is some(number) { holds(before, pieces[k].origin, bundles[number]) }
+      has_slice(items, targets[k], contents(segments[k], before, given))
+    }
+
+    invariant every k in 0..done {
+      if segments[k].change is some(number) {
+        has_slice(before, segments[k].origin, bundles[number])
+      }
     }
 
     invariant every number, bundle in bundles {
-      identical(bundle, given[number]) or any k in 0..done { pieces[k].change == number }
+      identical(bundle, given[number]) or any k in 0..done { segments[k].change == number }
     }
 
-    var bundle = take_out(edit slots, piece.origin)
-    if piece.change is some(number) {
+    var bundle = take_out(edit slots, segment.origin)
+    if segment.change is some(number) {
       edit traded = bundles.get(number) else impossible("a change has no bundle")
       swap(edit bundle, edit traded)
     }
@@ -116,8 +119,8 @@ fn take_out<T: Owned>(edit slots: [T?], span: Span) -> List<T> {
 
   var taken = List<T>()
   for at in span.start..span.end {
-    edit slot = slots.get(at) else impossible("a piece is outside the items")
-    taken.push(slot.take() else impossible("an item is in two pieces"))
+    edit slot = slots.get(at) else impossible("a segment is outside the items")
+    taken.push(slot.take() else impossible("an item is in two segments"))
   }
 
   taken

@@ -1,6 +1,6 @@
 // Which new items stand for which old ones, on one side of a revision.
 
-import ./layout { Piece, are_apart, are_end_to_end }
+import ./layout { Segment, are_apart, are_end_to_end }
 import ./places { Span, largest_size }
 
 pub type Lineage {
@@ -18,28 +18,28 @@ spec fn agree(heirs: [Span], origins: [Span]) -> Bool {
     }
 }
 
-// The pieces were made from `size` old items, and each is now at its target.
-pub fn Lineage.new(pieces: [Piece], targets: [Span], size: Size) -> Lineage {
+// The segments were made from `size` old items, and each is now at its target.
+pub fn Lineage.new(segments: [Segment], targets: [Span], size: Size) -> Lineage {
   spec new_size = targets.last()?.end else 0
-  proved require are_apart(pieces, size),
-    targets.size == pieces.size,
+  proved require are_apart(segments, size),
+    targets.size == segments.size,
     are_end_to_end(targets, new_size),
     new_size <= largest_size
   claim result.heirs.size == size, result.origins.size == new_size
-  claim every k, piece in pieces {
-    every was in piece.origin.start..piece.origin.end { result.heirs[was] == targets[k] }
+  claim every k, segment in segments {
+    every was in segment.origin.start..segment.origin.end { result.heirs[was] == targets[k] }
   }
 
   var heirs = List.filled(size, Span(0, 0)), origins = List<Span>()
-  for at, piece in pieces {
+  for at, segment in segments {
     invariant heirs.size == size, origins.size == if at == 0 { 0 } else { targets[at - 1].end }
 
     invariant every k in 0..at {
-      every now in targets[k].start..targets[k].end { origins[now] == pieces[k].origin }
+      every now in targets[k].start..targets[k].end { origins[now] == segments[k].origin }
     }
 
-    heirs[piece.origin.start..piece.origin.end].fill(targets[at])
-    origins.grow_to(targets[at].end, piece.origin)
+    heirs[segment.origin.start..segment.origin.end].fill(targets[at])
+    origins.grow_to(targets[at].end, segment.origin)
   }
 
   Lineage { heirs, origins }

@@ -22,13 +22,13 @@ pub fn Partners.new() -> Partners {
 
 pub fn Partners.union(rows: [Partners]) -> Partners {
   claim every position: Int {
-    result.holds(position) == any row in rows { row.holds(position) }
+    result.includes(position) == any row in rows { row.includes(position) }
   }
 
   var positions = List<Int>()
   for done, row in rows {
     invariant every position: Int {
-      positions.has(position) == any at in 0..done { rows[at].holds(position) }
+      positions.has(position) == any at in 0..done { rows[at].includes(position) }
     }
 
     positions.extend(row.positions)
@@ -39,9 +39,9 @@ pub fn Partners.union(rows: [Partners]) -> Partners {
   Partners { positions }
 }
 
-// Holds every position in the spans. One that's in many of them is still only visited once.
+// Includes every position in the spans. One that's in many of them is still only visited once.
 pub fn Partners.in_spans(take spans: List<Span>) -> Partners {
-  claim every position: Int { result.holds(position) == any_has(old spans, position) }
+  claim every position: Int { result.includes(position) == any_has(old spans, position) }
 
   var positions = List<Int>()
   runs = places.fewest(spans)
@@ -61,19 +61,20 @@ pub fn Partners.in_spans(take spans: List<Span>) -> Partners {
   Partners { positions }
 }
 
-pub spec fn Partners.holds(self, position: Int) -> Bool { @positions.has(position) }
+// What `has` answers, for claims.
+pub spec fn Partners.includes(self, position: Int) -> Bool { @positions.has(position) }
 
 pub fn Partners.has(self, position: Int) -> Bool {
-  claim result == @holds(position)
+  claim result == @includes(position)
 
   @positions.get(@count_below(position)) == position
 }
 
 // Returns false if the position was already there.
 pub fn Partners.add(edit self, position: Int) -> Bool {
-  claim result == not (old self).holds(position)
+  claim result == not (old self).includes(position)
   claim every other: Int {
-    @holds(other) == (other == position or (old self).holds(other))
+    @includes(other) == (other == position or (old self).includes(other))
   }
 
   at = @count_below(position)
@@ -84,9 +85,9 @@ pub fn Partners.add(edit self, position: Int) -> Bool {
 
 // Returns false if the position wasn't there.
 pub fn Partners.remove(edit self, position: Int) -> Bool {
-  claim result == (old self).holds(position)
+  claim result == (old self).includes(position)
   claim every other: Int {
-    @holds(other) == (other != position and (old self).holds(other))
+    @includes(other) == (other != position and (old self).includes(other))
   }
 
   at = @count_below(position)
@@ -100,7 +101,7 @@ pub fn Partners.runs(self) -> List<Span> {
   proved require @is_within(largest_size)
   claim are_separate(result)
   claim every position: Int {
-    @holds(position) == any run in result { run.has(position) }
+    @includes(position) == any run in result { run.has(position) }
   }
 
   var runs = List<Span>()
@@ -147,13 +148,13 @@ pub fn Partners.follow(edit self, span: Span, count: Size) {
 
 pub spec fn Partners.follows(self, before: Partners, span: Span, count: Int) -> Bool {
   every position: Int {
-    @holds(position)
+    @includes(position)
       == if position < span.start {
-        before.holds(position)
+        before.includes(position)
       } else if position < span.start + count {
-        any replaced in span.start..span.end { before.holds(replaced) }
+        any replaced in span.start..span.end { before.includes(replaced) }
       } else {
-        before.holds(position - count + (span.end - span.start))
+        before.includes(position - count + (span.end - span.start))
       }
   }
 }

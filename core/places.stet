@@ -96,6 +96,11 @@ pub spec fn any_has(spans: [Span], at: Int) -> Bool {
   any span in spans { span.has(at) }
 }
 
+// Whether `span` is a range of `items` that has just these `contents`.
+pub spec fn has_slice<T: Exact>(items: [T], span: Span, contents: [T]) -> Bool {
+  0 <= span.start <= span.end <= items.size and identical(items[span.start..span.end], contents)
+}
+
 // Returns the items of all the spans, as the fewest possible ranges, in order.
 pub fn fewest(take spans: List<Span>) -> List<Span> {
   claim are_separate(result)

@@ -7,7 +7,7 @@ import ./room { free_spare }
 
 // Whether the item at `near` is linked to the one at `far` on the other side.
 pub spec fn joins(rows: [Partners], near: Int, far: Int) -> Bool {
-  0 <= near < rows.size and rows[near].holds(far)
+  0 <= near < rows.size and rows[near].includes(far)
 }
 
 // Both sides have the same links. It follows that both ends of each link exist.
@@ -94,7 +94,7 @@ pub fn inherit(rows: [Partners], origins: [Span], far_heirs: [Span]) -> List<Par
   claim result.size == origins.size
   claim every near, row in result {
     every far: Int {
-      row.holds(far) == inherits(rows, origins[near], far_heirs, far)
+      row.includes(far) == inherits(rows, origins[near], far_heirs, far)
     }
   }
 
@@ -103,7 +103,7 @@ pub fn inherit(rows: [Partners], origins: [Span], far_heirs: [Span]) -> List<Par
     invariant revised.size == near
     invariant every done, row in revised {
       every far: Int {
-        row.holds(far) == inherits(rows, origins[done], far_heirs, far)
+        row.includes(far) == inherits(rows, origins[done], far_heirs, far)
       }
     }
 

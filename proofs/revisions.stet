@@ -22,16 +22,16 @@ proof fn clashes_are_found<T: Owned>(marks: Marks, changes: [Change<T>], number:
 }
 
 proof fn rank_is_the_order<T: Owned>(
-  pieces: [Piece],
+  segments: [Segment],
   marks: Marks,
   changes: [Change<T>],
   side: Side,
   size: Size,
 ) {
   require are_sound(changes, side, size), are_compatible(changes, side), marks.are_of(changes, side)
-  require every piece in pieces { is_piece(piece, changes, side, size) }
-  claim every a in pieces {
-    every b in pieces {
+  require every segment in segments { is_segment(segment, changes, side, size) }
+  claim every a in segments {
+    every b in segments {
       (a == b or rank(a, changes, marks.movers) != rank(b, changes, marks.movers))
         and (rank(a, changes, marks.movers) < rank(b, changes, marks.movers))
           == goes_before(a, b, changes, side)
@@ -43,19 +43,19 @@ proof fn rank_is_the_order<T: Owned>(
 }
 
 proof fn carrier_is_marked<T: Owned>(
-  piece: Piece,
+  segment: Segment,
   marks: Marks,
   changes: [Change<T>],
   side: Side,
   size: Size,
 ) {
   require are_sound(changes, side, size), are_compatible(changes, side), marks.are_of(changes, side)
-  require is_piece(piece, changes, side, size)
-  claim carrier(piece, changes, side)
-    == if piece.origin.is_empty() {
-      marks.movers.around(piece.origin.start)
+  require is_segment(segment, changes, side, size)
+  claim carrier(segment, changes, side)
+    == if segment.origin.is_empty() {
+      marks.movers.around(segment.origin.start)
     } else {
-      marks.movers.of(piece.origin.start)
+      marks.movers.of(segment.origin.start)
     }
 }
 
@@ -105,12 +105,12 @@ proof fn layout_is_recorded<T: Owned>(
     record.old_size(side) == before.size(side)
   claim after.is_as_recorded(before, side, changes, record)
 
-  prove every pieces: List<Piece>, targets: List<Span> {
-    if are_pieces(pieces, changes, side, before.size(side))
+  prove every segments: List<Segment>, targets: List<Span> {
+    if are_segments(segments, changes, side, before.size(side))
         and is_laid_out(
           after.items(side),
           before.items(side),
-          pieces,
+          segments,
           targets,
           changes,
           record.trail(side).heirs,
@@ -118,59 +118,59 @@ proof fn layout_is_recorded<T: Owned>(
       after.is_as_recorded(before, side, changes, record)
     }
   } by {
-    pieces_are_recorded(before, after, side, changes, record, pieces, targets)
+    segments_are_recorded(before, after, side, changes, record, segments, targets)
   }
 }
 
-proof fn pieces_are_recorded<T: Owned>(
+proof fn segments_are_recorded<T: Owned>(
   before: Linked<T>,
   after: Linked<T>,
   side: Side,
   changes: [Change<T>],
   record: Record,
-  pieces: [Piece],
+  segments: [Segment],
   targets: [Span],
 ) {
   require changes.size <= largest_size, record.old_size(side) == before.size(side)
-  require every piece: Piece {
-    pieces.has(piece) == is_piece(piece, changes, side, before.size(side))
+  require every segment: Segment {
+    segments.has(segment) == is_segment(segment, changes, side, before.size(side))
   }
 
   require is_laid_out(
     after.items(side),
     before.items(side),
-    pieces,
+    segments,
     targets,
     changes,
     record.trail(side).heirs,
   )
   claim after.is_as_recorded(before, side, changes, record)
 
-  prove every piece in pieces { is_piece(piece, changes, side, before.size(side)) }
-  prove every k, piece in pieces {
-    every was in piece.origin.start..piece.origin.end { record.heirs(side, was) == targets[k] }
+  prove every segment in segments { is_segment(segment, changes, side, before.size(side)) }
+  prove every k, segment in segments {
+    every was in segment.origin.start..segment.origin.end { record.heirs(side, was) == targets[k] }
   }
 
   prove every number, change in changes {
     if change is :replace(own_side, origin, _) and own_side == side {
-      pieces.has(Piece { origin, change: number })
+      segments.has(Segment { origin, change: number })
     }
   }
 
   prove every was in 0..before.size(side) {
-    pieces.has(Piece { origin: Span(was, was + 1), change: none })
+    segments.has(Segment { origin: Span(was, was + 1), change: none })
       or any change in changes { change.replaced(side).has(was) }
   }
 
   prove every was in 0..before.size(side) {
-    any piece in pieces { piece.origin.has(was) }
+    any segment in segments { segment.origin.has(was) }
   }
 
-  prove every k, piece in pieces {
-    if not piece.origin.is_empty() { record.heirs(side, piece.origin.start) == targets[k] }
+  prove every k, segment in segments {
+    if not segment.origin.is_empty() { record.heirs(side, segment.origin.start) == targets[k] }
   }
 
   prove every now in 0..after.size(side) {
-    any k in 0..pieces.size { targets[k].has(now) }
+    any k in 0..segments.size { targets[k].has(now) }
   }
 }

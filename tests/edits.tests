@@ -15,7 +15,7 @@ test "deleting items deletes their links, and leaves their partners" {
   expect pair.links() == links("0-0 1-1 2-2") and pair.size(:left) == 5
 }
 
-test "every piece of a split item gets its links" {
+test "every part of a split item gets its links" {
   var pair = sentence()
   pair.split(:right, 3, words("Taschen buch"))
   expect pair.links() == links("0-0 1-1 2-5 3-2 4-3 4-4")
@@ -55,7 +55,7 @@ test "an edit outside the sequence is refused" {
   expect pair == sentence()
 }
 
-test "a split needs a piece, and a merge needs an item" {
+test "a split needs a part, and a merge needs an item" {
   var pair = sentence()
   expect pair.split(:left, 1, []) fails :no_pieces
   expect pair.merge(:left, Span(1, 1), "x") fails :nothing_to_merge
