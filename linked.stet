@@ -3,8 +3,9 @@
 
 pub module
 
-part edits, changes, revisions, revision_rules, record, projection, growth, cuts, pieces
-part proofs/revisions, proofs/pieces
+part edits, projection, growth
+part changes, revisions, marks, record, revision_rules, proofs/revisions
+part cuts, pieces, proofs/pieces
 
 must not panic
 

@@ -7,6 +7,9 @@ pub data Revision<T: Owned> {
   record: Record,
 }
 
+// What a step of a revision has worked out for each side.
+data BySide<V: Owned> { left: V, right: V }
+
 // Makes all of the changes, or none of them if one is wrong or two clash.
 pub fn Linked.revise(edit self, take changes: List<Change<T>>) -> ignorable Revision<T>
     fails Problem {
@@ -39,7 +42,7 @@ pub fn Linked.revise(edit self, take changes: List<Change<T>>) -> ignorable Revi
 
   claim if succeeds { @has_links_revised(before, result.record) }
 
-  (left_marks, right_marks) = @check_changes(changes)
+  BySide { left: left_marks, right: right_marks } = @check_changes(changes)
   left_segments = plan(changes, left_marks, :left, @size(:left))
   right_segments = plan(changes, right_marks, :right, @size(:right))
 
@@ -79,22 +82,6 @@ pub fn Linked.revision_problem(self, changes: [Change<T>]) -> Problem? {
 
   _ = @check_changes(changes) catch problem { return problem }
   none
-}
-
-// Fails if a change is wrong or two clash, and otherwise returns the marks of the left side and the
-// right. Nothing else refuses a revision.
-fn Linked.check_changes(self, changes: [Change<T>]) -> (Marks, Marks) fails Problem {
-  claim succeeds == @can_revise(changes)
-  claim if fails problem { @is_reason_not_to_revise(problem, changes) }
-  claim if succeeds {
-    result.0.are_of(changes, :left) and result.1.are_of(changes, :right)
-  }
-
-  for number, change in changes {
-    if change.fault(@size(change.side())) is some(fault) { fail :bad_change(number, fault) }
-  }
-
-  (Marks(changes, :left, @size(:left)), Marks(changes, :right, @size(:right)))
 }
 
 // Returns the segments of one side in their new order.
