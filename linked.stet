@@ -4,7 +4,7 @@
 pub module
 
 part edits, projection, growth
-part changes, revisions, marks, record, revision_rules, proofs/revisions
+part changes, revisions, marks, plans, record, revision_rules, proofs/revisions
 part cuts, pieces, proofs/pieces
 
 must not panic

@@ -84,73 +84,6 @@ pub fn Linked.revision_problem(self, changes: [Change<T>]) -> Problem? {
   none
 }
 
-// Returns the segments of one side in their new order.
-fn plan<T: Owned>(
-  changes: [Change<T>],
-  take marks: Marks,
-  side: Side,
-  size: Size,
-) -> List<Segment> {
-  // This can't be required (core/checks.stet).
-  spec is_checked = are_sound(changes, side, size)
-    and are_compatible(changes, side)
-    and (old marks).are_of(changes, side)
-  claim if is_checked {
-    are_segments(result, changes, side, size) and are_apart(result, size)
-  }
-
-  var segments = List<Segment>()
-  for at in 0..size {
-    invariant if is_checked {
-      every segment: Segment {
-        segments.has(segment)
-          == (is_segment(segment, changes, side, size)
-            and segment.change is none
-            and segment.origin.start < at)
-      }
-    }
-
-    if marks.replacers.of(at) is none {
-      segments.push(Segment { origin: Span(at, at + 1), change: none })
-    }
-  }
-
-  for number, change in changes {
-    invariant if is_checked { are_apart(segments, size) }
-    invariant if is_checked {
-      every segment: Segment {
-        segments.has(segment)
-          == (is_segment(segment, changes, side, size) and (segment.change else -1) < number)
-      }
-    }
-
-    if change is :replace(own_side, origin, _) and own_side == side {
-      segments.push(Segment { origin, change: number })
-    }
-  }
-
-  proof if is_checked { rank_is_the_order(segments, marks, changes, side, size) }
-  segments.sorted_by(segment => rank(segment, changes, marks.movers))
-}
-
-// Segments go in order of place, and then of turn. Insertions and moves take their turns at a place
-// in list order, and last comes the segment whose old items start there. Segments that travel share
-// their move's place and turn, so their own come next.
-fn rank<T: Owned>(segment: Segment, changes: [Change<T>], movers: Owners) -> (Int, Int, Int, Int) {
-  start = segment.origin.start
-  (turn, carrier) = if segment.origin.is_empty() and segment.change is some(number) {
-    (number, movers.around(start))
-  } else {
-    (changes.size, movers.of(start))
-  }
-
-  if carrier is some(number) and changes.get(number) is some(:move(_, _, place)) {
-    (place, number, start, turn)
-  } else {
-    (start, turn, 0, 0)
-  }
-}
-
 fn rebuild<T: Owned>(
   edit items: List<T>,
   segments: [Segment],
