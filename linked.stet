@@ -22,6 +22,7 @@ import ./core/places {
 }
 import ./core/room { free_spare }
 import ./core/rows { are_mirrored, joins }
+import ./core/trades { Trades }
 import ./core/trail { Trail }
 
 pub type Side = places.Side

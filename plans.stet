@@ -3,8 +3,15 @@
 
 part of linked
 
+fn Linked.plan(self, changes: [Change<T>], take marks: BySide<Marks>) -> BySide<List<Segment>> {
+  BySide {
+    left: plan_side(changes, take marks.left, :left, @size(:left)),
+    right: plan_side(changes, take marks.right, :right, @size(:right)),
+  }
+}
+
 // Returns the segments of one side in their new order.
-fn plan<T: Owned>(
+fn plan_side<T: Owned>(
   changes: [Change<T>],
   take marks: Marks,
   side: Side,
@@ -52,28 +59,24 @@ fn plan<T: Owned>(
   segments.sorted_by(segment => rank(segment, changes, marks.movers))
 }
 
-// A place in the old sequence, and a number in the queue there. An insertion or a move has its
-// position in the list of changes, and the old items that start at the place come after them all.
-data Turn { place: Int, number: Int }
+// Segments go in order of the place where they arrive, and then of their turn there. An insertion's
+// or a move's turn is its position in the list, and the old items that start there come last.
+// Segments that travel share their move's place and turn, so their own keep them in order.
+data Rank { place: Int, turn: Int, own_place: Int, own_turn: Int }
 
-// A segment arrives in its own turn, or in that of the move that it travels with. Those that travel
-// together keep their own order.
-data Rank { arrival: Turn, own: Turn }
-
-Turn is Ordered
 Rank is Ordered
 
 fn rank<T: Owned>(segment: Segment, changes: [Change<T>], movers: Owners) -> Rank {
-  start = segment.origin.start
-  (own, carrier) = if segment.origin.is_empty() and segment.change is some(number) {
-    (Turn { place: start, number }, movers.around(start))
+  own_place = segment.origin.start
+  (own_turn, carrier) = if segment.origin.is_empty() and segment.change is some(number) {
+    (number, movers.around(own_place))
   } else {
-    (Turn { place: start, number: changes.size }, movers.of(start))
+    (changes.size, movers.of(own_place))
   }
 
   if carrier is some(number) and changes.get(number) is some(:move(_, _, place)) {
-    Rank { arrival: Turn { place, number }, own }
+    Rank { place, turn: number, own_place, own_turn }
   } else {
-    Rank { arrival: own, own }
+    Rank { place: own_place, turn: own_turn, own_place, own_turn }
   }
 }

@@ -156,6 +156,37 @@ pub spec fn Linked.has_items_revised(
   }
 }
 
+// Whether `items` are the segments put end to end, and the lineage says where each of them is.
+spec fn is_rebuilt<T: Owned>(
+  items: [T],
+  before: [T],
+  segments: [Segment],
+  changes: [Change<T>],
+  lineage: Lineage,
+) -> Bool {
+  lineage.heirs.size == before.size
+    and lineage.origins.size == items.size
+    and any targets: List<Span> {
+      is_laid_out(items, before, segments, targets, changes, lineage.heirs)
+    }
+}
+
+// The segments have each of the side's replacements, and no other change.
+spec fn has_replacements<T: Owned>(segments: [Segment], changes: [Change<T>], side: Side) -> Bool {
+  (every segment in segments {
+    if segment.change is some(number) {
+      0 <= number < changes.size
+        and changes[number] is :replace(own_side, _, _)
+        and own_side == side
+    }
+  })
+    and every number, change in changes {
+      if change is :replace(own_side, origin, _) and own_side == side {
+        segments.has(Segment { origin, change: number })
+      }
+    }
+}
+
 spec fn is_laid_out<T: Owned>(
   items: [T],
   before: [T],

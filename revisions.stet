@@ -1,4 +1,18 @@
 // Makes many changes in one go. Each side is rebuilt once, however many there are.
+//
+// `revise` takes five steps, and each hands on one value for each side:
+// 1. `check_changes` (marks.stet) refuses a bad list, and is the only step that can fail. It leaves
+//    Marks, which are two Owners: one says which change replaces each old item, and one which moves
+//    it.
+// 2. `plan` (plans.stet) reads the Marks, and lists the side's Segments in their new order. A
+//    Segment is one kept item, or all that one replacement puts in.
+// 3. `rebuild` moves the items into that order, and sets aside those that were replaced. It leaves
+//    a Lineage, which says which new items stand for which old ones, in both directions.
+// 4. `relink` reads both Lineages, and gives each new item the links of those that it stands for.
+// 5. Each Lineage is shrunk to a Trail, which only says where the old items went. The two Trails
+//    are the caller's Record (record.stet).
+//
+// The claims are worded with revision_rules.stet, and their lemmas are in proofs/revisions.stet.
 
 part of linked
 
@@ -42,36 +56,16 @@ pub fn Linked.revise(edit self, take changes: List<Change<T>>) -> ignorable Revi
 
   claim if succeeds { @has_links_revised(before, result.record) }
 
-  BySide { left: left_marks, right: right_marks } = @check_changes(changes)
-  left_segments = plan(changes, left_marks, :left, @size(:left))
-  right_segments = plan(changes, right_marks, :right, @size(:right))
+  marks = @check_changes(changes)
+  plans = @plan(changes, marks)
+  Rebuilt { lineages, removed } = rebuild(edit @left.items, edit @right.items, plans, changes)
+  relink(edit @left.rows, edit @right.rows, lineages.left, lineages.right)
+  record = Record { left: Trail(lineages.left.heirs), right: Trail(lineages.right.heirs) }
 
-  // Each change's bundle starts as its new items, and ends as the old ones that it took out.
-  var bundles = List<List<T>>()
-  for done, change in take changes {
-    invariant bundles.size == done,
-      every number, bundle in bundles { identical(bundle, given[number].items()) }
-
-    bundles.push(change.into_items())
-  }
-
-  left = rebuild(edit @left.items, left_segments, edit bundles, proof_only(given))
-  right = rebuild(edit @right.items, right_segments, edit bundles, proof_only(given))
-  prove every number, change in given {
-    if change is :replace(side, origin, _) {
-      (if side == :left { left_segments } else { right_segments }).has(Segment {
-        origin,
-        change: number,
-      })
-    }
-  }
-
-  relink(edit @left.rows, edit @right.rows, left, right)
-  record = Record { left: Trail(left.heirs), right: Trail(right.heirs) }
   proof heirs_are_linked(before, self, record)
   proof layout_is_recorded(before, self, :left, given, record)
   proof layout_is_recorded(before, self, :right, given, record)
-  Revision { removed: bundles, record }
+  Revision { removed, record }
 }
 
 // Returns the problem that `revise` would be refused with, or none if it would succeed. It only
@@ -84,38 +78,86 @@ pub fn Linked.revision_problem(self, changes: [Change<T>]) -> Problem? {
   none
 }
 
+data Rebuilt<T: Owned> { lineages: BySide<Lineage>, removed: List<List<T>> }
+
+// Puts each side's items in the order of its plan, with the changes' new items in place of the old.
 fn rebuild<T: Owned>(
-  edit items: List<T>,
-  segments: [Segment],
-  edit bundles: [List<T>],
-  changes: ProofOnly<List<Change<T>>>,
-) -> Lineage {
-  spec before = old items
-  proved require are_apart(segments, items.size), bundles.size == changes.size
-  proved require every segment in segments {
-    if segment.change is some(number) {
-      0 <= number < bundles.size and identical(bundles[number], changes[number].items())
+  edit left_items: List<T>,
+  edit right_items: List<T>,
+  plans: BySide<List<Segment>>,
+  take changes: List<Change<T>>,
+) -> Rebuilt<T> {
+  spec given = old changes
+  proved require are_apart(plans.left, left_items.size), are_apart(plans.right, right_items.size)
+  proved require has_replacements(plans.left, changes, :left),
+    has_replacements(plans.right, changes, :right)
+  claim is_rebuilt(left_items, old left_items, plans.left, given, result.lineages.left)
+  claim is_rebuilt(right_items, old right_items, plans.right, given, result.lineages.right)
+  claim result.removed.size == given.size and every number, change in given {
+    if change is :replace(side, span, _) {
+      has_slice(
+        if side == :left { old left_items } else { old right_items },
+        span,
+        result.removed[number],
+      )
+    } else {
+      result.removed[number].size == 0
     }
   }
 
-  claim result.heirs.size == before.size, result.origins.size == items.size
-  claim any targets: List<Span> {
-    is_laid_out(items, before, segments, targets, changes, result.heirs)
+  var trades = Trades(into_new_items(changes))
+  left = rebuild_side(edit left_items, plans.left, edit trades, proof_only(given))
+  right = rebuild_side(edit right_items, plans.right, edit trades, proof_only(given))
+  Rebuilt { lineages: BySide { left, right }, removed: trades.into_removed() }
+}
+
+fn into_new_items<T: Owned>(take changes: List<Change<T>>) -> List<List<T>> {
+  spec given = old changes
+  claim result.size == given.size
+  claim every number, items in result { identical(items, given[number].items()) }
+
+  var added = List<List<T>>()
+  for done, change in take changes {
+    invariant added.size == done,
+      every number, items in added { identical(items, given[number].items()) }
+
+    added.push(change.into_items())
   }
 
+  added
+}
+
+fn rebuild_side<T: Owned>(
+  edit items: List<T>,
+  segments: [Segment],
+  edit trades: Trades<T>,
+  changes: ProofOnly<List<Change<T>>>,
+) -> Lineage {
+  spec before = old items
+  proved require are_apart(segments, items.size), trades.lists.size == changes.size
+  proved require every segment in segments {
+    if segment.change is some(number) {
+      0 <= number < changes.size and identical(trades.lists[number], changes[number].items())
+    }
+  }
+
+  claim is_rebuilt(items, before, segments, changes, result)
   claim every segment in segments {
-    if segment.change is some(number) { has_slice(before, segment.origin, bundles[number]) }
+    if segment.change is some(number) { has_slice(before, segment.origin, trades.lists[number]) }
   }
 
-  claim every number, bundle in bundles {
-    identical(bundle, (old bundles)[number]) or any segment in segments { segment.change == number }
+  claim trades.lists.size == changes.size
+  claim every number, list in trades.lists {
+    identical(list, (old trades).lists[number])
+      or any segment in segments { segment.change == number }
   }
 
   size = items.size
-  targets = layout.assemble(edit items, segments, edit bundles)
+  targets = layout.assemble(edit items, segments, edit trades)
   Lineage(segments, targets, size)
 }
 
+// Links two new items just when old items that they stand for were linked.
 fn relink(
   edit left_rows: List<Partners>,
   edit right_rows: List<Partners>,

@@ -2,6 +2,7 @@
 
 import ./checks { impossible }
 import ./places { Span, any_has, has_slice }
+import ./trades { Trades }
 
 // A part of a revised sequence, which stands for the old items in `origin`. It's what one change
 // puts in their place, or else one item that's kept.
@@ -24,10 +25,10 @@ pub spec fn are_end_to_end(spans: [Span], size: Int) -> Bool {
   }) and every at in 0..size { any_has(spans, at) }
 }
 
-// What a segment is made of, given the old items and the new ones of each change.
-pub spec fn contents<T: Exact>(segment: Segment, items: [T], bundles: [List<T>]) -> [T] {
+// What a segment is made of, added the old items and the new ones of each change.
+pub spec fn contents<T: Exact>(segment: Segment, items: [T], added: [List<T>]) -> [T] {
   if segment.change is some(number) {
-    if 0 <= number < bundles.size { bundles[number] } else { [] }
+    if 0 <= number < added.size { added[number] } else { [] }
   } else if 0 <= segment.origin.start <= segment.origin.end <= items.size {
     items[segment.origin.start..segment.origin.end]
   } else {
@@ -35,31 +36,32 @@ pub spec fn contents<T: Exact>(segment: Segment, items: [T], bundles: [List<T>])
   }
 }
 
-// Puts the segments together in order, and returns where each one now is. A segment that has a
-// change trades its old items for that change's bundle, so no item is ever copied.
+// Puts the segments together in order, and returns where each one now is. Items are only moved, and
+// never copied.
 pub fn assemble<T: Owned>(
   edit items: List<T>,
   segments: [Segment],
-  edit bundles: [List<T>],
+  edit trades: Trades<T>,
 ) -> List<Span> {
   spec before = old items
-  spec given = old bundles
+  spec added = old trades.lists
   proved require are_apart(segments, items.size)
   proved require every segment in segments {
-    if segment.change is some(number) { 0 <= number < bundles.size }
+    if segment.change is some(number) { 0 <= number < trades.lists.size }
   }
 
   claim result.size == segments.size, are_end_to_end(result, items.size)
   claim every k, segment in segments {
-    has_slice(items, result[k], contents(segment, before, given))
+    has_slice(items, result[k], contents(segment, before, added))
   }
 
   claim every segment in segments {
-    if segment.change is some(number) { has_slice(before, segment.origin, bundles[number]) }
+    if segment.change is some(number) { has_slice(before, segment.origin, trades.lists[number]) }
   }
 
-  claim every number, bundle in bundles {
-    identical(bundle, given[number]) or any segment in segments { segment.change == number }
+  claim trades.lists.size == added.size
+  claim every number, list in trades.lists {
+    identical(list, added[number]) or any segment in segments { segment.change == number }
   }
 
   var slots = List<T?>()
@@ -81,27 +83,24 @@ pub fn assemble<T: Owned>(
 
     // Each segment that's done is at its target, and its change has its old items.
     invariant every k in 0..done {
-      has_slice(items, targets[k], contents(segments[k], before, given))
+      has_slice(items, targets[k], contents(segments[k], before, added))
     }
 
     invariant every k in 0..done {
       if segments[k].change is some(number) {
-        has_slice(before, segments[k].origin, bundles[number])
+        has_slice(before, segments[k].origin, trades.lists[number])
       }
     }
 
-    invariant every number, bundle in bundles {
-      identical(bundle, given[number]) or any k in 0..done { segments[k].change == number }
-    }
-
-    var bundle = take_out(edit slots, segment.origin)
-    if segment.change is some(number) {
-      edit traded = bundles.get(number) else impossible("a change has no bundle")
-      swap(edit bundle, edit traded)
+    invariant every number, list in trades.lists {
+      identical(list, added[number]) or any k in 0..done { segments[k].change == number }
     }
 
     start = items.size
-    items.append(bundle)
+    old_items = take_out(edit slots, segment.origin)
+    items.append(
+      if segment.change is some(number) { trades.trade(number, old_items) } else { old_items }
+    )
     targets.push(Span(start, items.size))
   }
 
