@@ -105,6 +105,9 @@ fn Linked.cut_refusal(self, cut: Cut) -> Problem? {
 }
 
 fn Lane.split_off(edit self, at: Size, far_at: Size) -> Lane<T> {
+  // The items are cut here, in generic code, so a program's release needs a plain `require` for
+  // them (the guard rule in AGENTS.md). It would refuse one for the rows, since only the pair's
+  // claims show that those are met.
   require at <= @items.size
   proved require at <= @rows.size
   proved require every row in @rows { row.is_within(largest_size) }

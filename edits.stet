@@ -159,8 +159,10 @@ fn Lane.replace(
   span: Span,
   take items: List<T>,
 ) -> List<T> {
-  require span.fits(@items.size), span.fits(@rows.size)
-  proved require are_mirrored(@rows, far_rows)
+  // The items are replaced here, in generic code, so a program's release needs a plain `require`
+  // for them (the guard rule in AGENTS.md). The rows are left to code that isn't generic.
+  require span.fits(@items.size)
+  proved require span.fits(@rows.size), are_mirrored(@rows, far_rows)
 
   rows.splice(edit @rows, edit far_rows, span, items.size)
   following = @items.split_off(span.end)

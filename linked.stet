@@ -271,7 +271,8 @@ fn Linked.check_range(self, side: Side, span: Span) fails Problem {
   if not span.fits(@row_count(side)) { fail :no_such_range(side, span) }
 }
 
-// The side's size, for code that goes on to index its rows. core/checks.stet says why it's tested.
+// The side's size, for code that goes on to index its rows. The pair's claim says that the two
+// sizes are equal, but a program's release won't use that here (the guard rule in AGENTS.md).
 fn Linked.row_count(self, side: Side) -> Size {
   claim result == @lane(side).rows.size, result == @lane(side).items.size
 

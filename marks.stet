@@ -69,7 +69,7 @@ fn Marks.new<T: Owned>(changes: [Change<T>], side: Side, size: Size) -> Marks fa
   }
 
   prove every i, one in changes {
-    if one.side() == side {
+    if one.is_on(side) {
       every j, other in changes {
         if i != j {
           every clash: Clash { not one.runs_into(other, clash) }

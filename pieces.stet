@@ -70,7 +70,11 @@ pub fn Linked.blocks_over_limit(self, limit: Int) -> List<Selection> fails Probl
 
 fn Linked.cut_along(edit self, bounds: [Cut]) -> List<Linked<T>> fails Problem {
   spec before = old self
-  spec is_way = before.is_way_to_cut(bounds)  // This can't be required (core/checks.stet).
+
+  // The caller always meets this, but it calls `Linked.size`, which is generic. As a
+  // `proved require`, it would stop a library that cuts into pieces from being added (the require
+  // rule in AGENTS.md).
+  spec is_way = before.is_way_to_cut(bounds)
   claim if is_way { succeeds and before.is_cut_into(result, bounds) }
   claim if is_way { @size(:left) == 0 and @size(:right) == 0 }
 

@@ -17,7 +17,9 @@ fn plan_side<T: Owned>(
   side: Side,
   size: Size,
 ) -> List<Segment> {
-  // This can't be required (core/checks.stet).
+  // Callers always meet this, but it calls `Change.replaced`, which is generic. As a
+  // `proved require`, it would stop a library that revises from being added (the require rule in
+  // AGENTS.md).
   spec is_checked = are_sound(changes, side, size)
     and are_compatible(changes, side)
     and (old marks).are_of(changes, side)

@@ -27,7 +27,7 @@ spec fn are_sound<T: Owned>(changes: [Change<T>], side: Side, size: Int) -> Bool
 spec fn are_compatible<T: Owned>(changes: [Change<T>], side: Side) -> Bool {
   every i, one in changes {
     every j, other in changes {
-      if i != j and one.side() == side {
+      if i != j and one.is_on(side) {
         every clash: Clash { not one.runs_into(other, clash) }
       }
     }
@@ -41,7 +41,9 @@ spec fn names_clash<T: Owned>(problem: Problem, changes: [Change<T>]) -> Bool {
       or changes[second].runs_into(changes[first], clash))
 }
 
-// A `proved require` reaches this, so it can't call `Change.side` (core/checks.stet).
+// The rules ask this, and the code compares `Change.side`. That one is ordinary and generic, and a
+// `proved require` reaches `are_sound`, so using it there would stop a library that revises from
+// being added (the require rule in AGENTS.md).
 spec fn Change.is_on(self, side: Side) -> Bool {
   match self {
     :replace(own_side, _, _) | :move(own_side, _, _) => own_side == side

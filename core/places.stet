@@ -3,7 +3,8 @@
 // A helper that both the code and its claims call has a claim of its own. Otherwise a slip in it
 // would change a rule and the code together.
 
-// No sequence is longer. A `proved require` can't make the call itself (core/checks.stet).
+// No sequence is longer. If a `proved require` made this call itself, libraries that are built on
+// the package couldn't be added (the require rule in AGENTS.md).
 pub const largest_size = Size.largest()
 
 pub type Side = left | right

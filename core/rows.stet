@@ -40,8 +40,7 @@ pub fn unlinked(size: Size) -> List<Partners> {
 
 // Puts `count` new items in place of those in `span`, and gives each of them all their links.
 pub fn splice(edit rows: List<Partners>, edit far_rows: List<Partners>, span: Span, count: Size) {
-  require span.fits(rows.size)
-  proved require are_mirrored(rows, far_rows)
+  proved require span.fits(rows.size), are_mirrored(rows, far_rows)
   claim rows.size == old rows.size + count - (span.end - span.start)
   claim far_rows.size == old far_rows.size
   claim are_mirrored(rows, far_rows)

@@ -41,8 +41,9 @@ spec fn Fate.gives(self, at: Int, heirs: Span) -> Bool {
   }
 }
 
-// Returns where some of a run's items went. A closure calls this, so it's inline and has no
-// `proved require` (core/checks.stet). Each caller proves that the sums fit.
+// Returns where some of a run's items went. A closure calls this, so a `proved require` would stop
+// some libraries from being added (the closure rule in AGENTS.md). It's inline instead, so that
+// each caller proves that the sums fit.
 inline fn Fate.apply(self, items: Span) -> Span {
   match self {
     :shifted(distance) => Span(items.start + distance, items.end + distance)
