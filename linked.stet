@@ -5,7 +5,7 @@ pub module
 
 part edits, projection, growth
 part changes, revisions, marks, plans, record, revision_rules, proofs/revisions
-part cuts, pieces, proofs/pieces
+part cuts, pieces, piece_rules, proofs/pieces
 
 must not panic
 
