@@ -64,3 +64,10 @@ pub spec fn Linked.is_block_over(self, block: Selection, limit: Int) -> Bool {
       if @breaks_nothing(cut) { cut.is_at_or_before(start) or end.is_at_or_before(cut) }
     }
 }
+
+// The gaps have just the cuts that break no link, in order.
+spec fn Linked.offers(self, offered: [Gap]) -> Bool {
+  are_in_order(offered) and every cut: Cut {
+    @breaks_nothing(cut) == any gap in offered { gap.has(cut) }
+  }
+}

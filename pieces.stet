@@ -35,12 +35,10 @@ pub fn Linked.cut_into_pieces(edit self, limit: Int) -> List<Linked<T>> fails Pr
     }
   }
 
-  if limit < 1 { fail :limit_below_one(limit) }
-  offered = @cuts()
-  proof gaps_reach_both_ends(self, offered)
-  bounds = fitting.bounds(offered, limit) catch oversized {
-    proof nothing_fits_past(self, oversized.block, limit)
-    fail :block_over_limit(oversized.block, limit)
+  offered = @gaps_for_limit(limit)
+  bounds = fitting.bounds(offered, limit) catch block {
+    proof nothing_fits_past(self, block, limit)
+    fail :block_over_limit(block, limit)
   }
 
   proof filling_takes_fewest(self, offered, bounds, limit)
@@ -61,15 +59,29 @@ pub fn Linked.blocks_over_limit(self, limit: Int) -> List<Selection> fails Probl
     every way: List<Cut> { not @is_way_to_fit(way, limit) }
   }
 
-  if limit < 1 { fail :limit_below_one(limit) }
-  offered = @cuts()
-  proof gaps_reach_both_ends(self, offered)
+  offered = @gaps_for_limit(limit)
   blocks = fitting.oversized_blocks(offered, limit)
   proof blocks_lie_between_gaps(self, offered, limit)
   proof if blocks.first() is some(block) { nothing_fits_past(self, block, limit) }
   blocks
 }
 
+// Refuses a limit below 1, and otherwise returns the cuts on offer.
+fn Linked.gaps_for_limit(self, limit: Int) -> List<Gap> fails Problem {
+  claim succeeds == (limit >= 1)
+  claim if fails problem { problem == :limit_below_one(limit) }
+  claim if succeeds {
+    @offers(result)
+      and result.size > 0
+      and result[0].first == Cut(0, 0)
+      and result[result.size - 1].last == Cut(@size(:left), @size(:right))
+  }
+
+  if limit < 1 { fail :limit_below_one(limit) }
+  @cuts()
+}
+
+// Empties the pair into the pieces that lie between neighboring bounds.
 fn Linked.cut_along(edit self, bounds: [Cut]) -> List<Linked<T>> fails Problem {
   spec before = old self
 

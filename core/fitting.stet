@@ -2,12 +2,9 @@
 
 import ./places { Cut, Gap, Selection, Span, are_in_order, are_successive }
 
-// What lies between two neighboring gaps can't be divided, and this one is over the limit.
-pub data Oversized { block: Selection }
-
 // Returns the bounds of the pieces, from the cut before everything to the cut after everything.
-// `gaps` has all the cuts on offer.
-pub fn bounds(gaps: [Gap], limit: Int) -> List<Cut> fails Oversized {
+// `gaps` has all the cuts on offer. It fails with the first block that's over the limit.
+pub fn bounds(gaps: [Gap], limit: Int) -> List<Cut> fails Selection {
   proved require limit >= 1, are_in_order(gaps), gaps.size > 0, gaps[0].first == Cut(0, 0)
   claim if succeeds {
     result.size > 0
@@ -16,8 +13,8 @@ pub fn bounds(gaps: [Gap], limit: Int) -> List<Cut> fails Oversized {
       and every k in 1..result.size { is_furthest(gaps, result[k - 1], result[k], limit) }
   }
 
-  claim if fails oversized {
-    any at in 1..gaps.size { is_oversized_at(gaps, at, oversized.block, limit) }
+  claim if fails block {
+    any at in 1..gaps.size { is_oversized_at(gaps, at, block, limit) }
   }
 
   end = gaps[gaps.size - 1].last
@@ -37,14 +34,14 @@ pub fn bounds(gaps: [Gap], limit: Int) -> List<Cut> fails Oversized {
       at += 1
     }
 
+    if at + 1 < gaps.size and oversized_before(gaps, at + 1, limit) is some(block) { fail block }
+
     // The limit may be the largest Int, so it's never added to a position.
     last = gaps[at].last
     furthest = Cut {
       left: start.left + min(limit, last.left - start.left),
       right: start.right + min(limit, last.right - start.right),
     }
-
-    if furthest == start { fail Oversized { block: between(start, gaps[at + 1].first) } }
 
     chosen.push(furthest)
     start = furthest
@@ -53,7 +50,7 @@ pub fn bounds(gaps: [Gap], limit: Int) -> List<Cut> fails Oversized {
   chosen
 }
 
-// Returns what lies between each two neighboring gaps, if that's over the limit.
+// Returns every block that's over the limit, in order.
 pub fn oversized_blocks(gaps: [Gap], limit: Int) -> List<Selection> {
   proved require are_in_order(gaps), gaps.size > 0, gaps[0].first == Cut(0, 0)
   claim every block: Selection {
@@ -64,11 +61,20 @@ pub fn oversized_blocks(gaps: [Gap], limit: Int) -> List<Selection> {
 
   var blocks = List<Selection>()
   for at in 1..gaps.size {
-    (start, end) = (gaps[at - 1].last, gaps[at].first)
-    if not is_in_reach(start, end, limit) { blocks.push(between(start, end)) }
+    if oversized_before(gaps, at, limit) is some(block) { blocks.push(block) }
   }
 
   blocks
+}
+
+// What lies between two neighboring gaps is a block, which can't be divided. This returns the one
+// just before the gap at `at`, if it's over the limit.
+fn oversized_before(gaps: [Gap], at: Int, limit: Int) -> Selection? {
+  proved require are_in_order(gaps), 0 < at < gaps.size, gaps[0].first == Cut(0, 0)
+
+  (start, end) = (gaps[at - 1].last, gaps[at].first)
+  if is_in_reach(start, end, limit) { return none }
+  Selection { left: Span(start.left, end.left), right: Span(start.right, end.right) }
 }
 
 // Whether `block` is what lies just before the gap at `at`, and it's over the limit.
@@ -102,8 +108,4 @@ fn is_in_reach(start: Cut, end: Cut, limit: Int) -> Bool {
   proved require Cut(0, 0).is_at_or_before(start), start.is_at_or_before(end)
 
   end.left - start.left <= limit and end.right - start.right <= limit
-}
-
-fn between(start: Cut, end: Cut) -> Selection {
-  Selection { left: Span(start.left, end.left), right: Span(start.right, end.right) }
 }

@@ -2,18 +2,6 @@
 
 part of linked
 
-spec fn Linked.offers(self, offered: [Gap]) -> Bool {
-  are_in_order(offered) and every cut: Cut {
-    @breaks_nothing(cut) == any gap in offered { gap.has(cut) }
-  }
-}
-
-proof fn gaps_reach_both_ends<T: Owned>(pair: Linked<T>, offered: [Gap]) {
-  require pair.offers(offered)
-  claim offered.size > 0, offered[0].first == Cut(0, 0)
-  claim offered[offered.size - 1].last == Cut(pair.size(:left), pair.size(:right))
-}
-
 proof fn blocks_lie_between_gaps<T: Owned>(pair: Linked<T>, offered: [Gap], limit: Int) {
   require pair.offers(offered), limit >= 1
   claim every block: Selection {
