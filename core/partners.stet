@@ -118,6 +118,18 @@ pub fn Partners.runs(self) -> List<Span> {
   runs
 }
 
+// Adds `distance` to every position.
+pub fn Partners.shift(edit self, distance: Int) {
+  proved require -largest_size <= distance <= largest_size, @is_within(largest_size)
+  claim @is_shifted(old self, distance)
+
+  for edit position in @positions { position += distance }
+}
+
+pub spec fn Partners.is_shifted(self, before: Partners, distance: Int) -> Bool {
+  every position: Int { @includes(position) == before.includes(position - distance) }
+}
+
 // Follows an edit on the other side, where `count` new items have replaced those in `span`.
 pub fn Partners.follow(edit self, span: Span, count: Size) {
   proved require span.fits(largest_size), @is_within(largest_size)

@@ -181,13 +181,12 @@ pub fn split_off(edit rows: List<Partners>, at: Size, far_at: Size) -> List<Part
   }
 
   claim every near: Int, far: Int {
-    joins(result, near, far)
-      == (near >= 0 and far >= 0 and joins(old rows, near + at, far + far_at))
+    joins(result, near, far) == (near >= 0 and joins(old rows, near + at, far + far_at))
   }
 
   var tail = rows.split_off(at)
   free_spare(edit rows, tail.size)
-  follow(edit tail, Span(0, far_at), 0)
+  shift(edit tail, -far_at)
   tail
 }
 
@@ -200,6 +199,14 @@ pub fn append(edit rows: List<Partners>, take tail: List<Partners>, far_size: Si
       == (joins(old rows, near, far) or joins(old tail, near - old rows.size, far - far_size))
   }
 
-  follow(edit tail, Span(0, 0), far_size)
+  shift(edit tail, far_size)
   rows.append(tail)
+}
+
+fn shift(edit rows: [Partners], distance: Int) {
+  proved require -largest_size <= distance <= largest_size
+  proved require every row in rows { row.is_within(largest_size) }
+  claim every at, row in rows { row.is_shifted((old rows)[at], distance) }
+
+  for edit row in rows { row.shift(distance) }
 }
