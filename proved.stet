@@ -6,8 +6,6 @@ import ./linked { Change, Cut, Link, Linked, Record, Side, Span }
 pub fn split_and_rejoin(edit pair: Linked<Int>, cut: Cut) {
   spec before = old pair
   claim succeeds
-  claim pair.has_same_items(before)
-  claim every link: Link { pair.has_link(link) == before.has_link(link) }
   claim pair == before
 
   if not pair.cuts().any(gap => gap.has(cut)) { return }
