@@ -1,10 +1,13 @@
 # linked
-A Stet package for two editable sequences with many-to-many links between their items, such as a sentence and its translation, or a transcript and its summary. The links may cross, and they follow their items through every edit.
+This Stet package keeps two sequences lined up while you edit them, such as a sentence and its translation, or a transcript and its summary. You give it both sequences and the links between their items. An item may have any number of links, and the links may cross.
 
-Add it to a program with `stet add PATH/TO/linked text/linked`, and then:
+The links then follow their items through every edit. You can ask what a range on one side corresponds to on the other, grow a selection until no link leaves it, and find where both sequences can be cut without breaking a link.
+
+## Getting started
+Add the package to your program with `stet add PATH/TO/linked text/linked`. Then put this in src/main.stet, and run it with `stet run`. Positions count from 0, `Link(2, 4)` links left item 2 to right item 4, and `Span(1, 3)` is items 1 and 2.
 
 ```stet
-import text/linked { Change, Cut, Link, Linked, Selection, Span }
+import text/linked { Cut, Link, Linked, Selection, Span }
 
 fn main() {
   english: List<Text> = ["I", "have", "read", "the", "book"]
@@ -12,23 +15,44 @@ fn main() {
   links = [Link(0, 0), Link(1, 1), Link(2, 4), Link(3, 2), Link(4, 3)]
   var pair = Linked.new(english, german, links)
 
-  // "have read" is "habe" and "gelesen".
+  // Find the German for "have read", which is in two places.
   for run in pair.project(:left, Span(1, 3)) {
     Console.print(pair.items(:right)[run.start..run.end].join(" "))
   }
 
-  // To be self-contained, it has to take in the book too.
+  // To be self-contained, that selection has to take in "the book" too.
   grown = pair.grow(Selection.on(:left, Span(1, 3)))
-  Console.print("{grown.left.start}..{grown.left.end}")  // 1..5
+  Console.print(pair.items(:left)[grown.left.start..grown.left.end].join(" "))
 
-  pair.split(:left, 4, ["phone", "book"])  // Both pieces are linked to "Buch".
+  // Split "book" in two. Both parts are linked to "Buch".
+  pair.split(:left, 4, ["phone", "book"])
 
-  tail = pair.split_off(Cut(2, 2))  // This is one of the cuts that pair.cuts() offers.
-  Console.print(tail.items(:left).join(" "))  // read the phone book
+  // Cut after two words on each side, which breaks no link, and then rejoin.
+  tail = pair.split_off(Cut(2, 2))
+  Console.print("{tail.items(:left).join(" ")} / {tail.items(:right).join(" ")}")
   pair.append(tail)
 }
 ```
-demo/main.stet is a longer example. Build it with `stet build demo/main.stet -o tmp/demo`.
+It prints this:
+```text
+habe
+gelesen
+have read the book
+read the phone book / das Buch gelesen
+```
+demo/main.stet is a longer example. You can build it in this folder with `stet build demo/main.stet -o tmp/demo`.
+
+## What you can rely on
+Stet proves these rules for every pair and every input:
+- Links follow their items through every edit, and never point at an item that isn't there.
+- Projecting a range gives exactly the items that are linked to it.
+- A grown selection is the smallest that contains the original and that no link leaves.
+- The cuts on offer are just those that break no link. Splitting at one and rejoining gives back the same pair.
+- A call that's refused leaves the pair as it was, and gives a true reason. No call panics, though memory can run out.
+
+Speed, memory use and the wording of problems are only tested. So is the promise that a program which uses the package can be released, and that a library which is built on it can be added. [What's proved](#whats-proved) and [What's only tested](#whats-only-tested) have the full lists.
+
+The rest of this page is for reference. Its examples aren't whole programs, and need the first one's words and links. To run one, put it in that `main`, in place of everything from `var pair` to the end of the body.
 
 ## Calls
 A `Linked<T>` has a `:left` and a `:right` side, both with items of type `T`. If your two sides hold different things, make `T` a variant. Positions count from 0, and `Span(start, end)` leaves out `end`. A call that's given a position or range that doesn't exist fails with a `Problem` that names it, or in a revision its change, and leaves the pair as it was. It doesn't hand back the items that you passed, so any that can't be copied are lost. See Checking first, below.
@@ -42,9 +66,9 @@ A `Linked<T>` has a `:left` and a `:right` side, both with items of type `T`. If
 | `link(link)`, `unlink(link)` | Add or remove a link, and say whether that changed anything. |
 | `insert(side, at, items)` | Inserts items, which have no links. |
 | `delete(side, span)` | Removes items and their links, and returns the items. |
-| `split(side, at, pieces)` | Replaces an item with one or more pieces. Each gets all of its links. |
+| `split(side, at, pieces)` | Replaces an item with one or more parts. Each gets all of its links. |
 | `merge(side, span, merged)` | Replaces one or more items with one, which gets all of their links. |
-| `replace(side, span, items)` | The general edit. Each new item gets all the links of the old ones, which are returned. |
+| `replace(side, span, items)` | Replaces any range with any items. Each new item gets all the links of the old ones, which are returned. |
 | `revise(changes)` | Makes many replacements and moves in one go. See Revisions, below. |
 | `revision_problem(changes)` | Returns the problem that `revise` would be refused with, or none. It changes nothing. |
 | `project(side, span)` | Returns exactly the linked items of the other side, as the fewest ranges, in order. |
@@ -71,14 +95,22 @@ revision = pair.revise([
   :move(:right, Span(4, 5), 2),
 ])
 
-Console.print(pair.items(:left).join(" "))  // I've just read the phone book
-Console.print(pair.items(:right).join(" "))  // Ich habe gelesen das Buch
-Console.print(revision.removed[2].join(" "))  // I have
+Console.print(pair.items(:left).join(" "))
+Console.print(pair.items(:right).join(" "))
+Console.print(revision.removed[2].join(" "))
 
 // A highlight on "have read" is now on "I've" and "read".
 for run in revision.record.locate(:left, Span(1, 3)) {
-  Console.print("{run.start}..{run.end}")  // 0..1, and then 2..3
+  Console.print("{run.start}..{run.end}")
 }
+```
+With the first example's words and links, it prints this:
+```text
+I've just read the phone book
+Ich habe gelesen das Buch
+I have
+0..1
+2..3
 ```
 Every position refers to the pair as it stood before the call, and a place counts the items before it. A `Change` is one of these:
 - `:replace(side, span, items)` treats links as `replace` does, and with no items it's a deletion. If both ends of a link are replaced, each new item of one end is linked to each new item of the other.
@@ -107,18 +139,23 @@ A refused call drops the new items that you gave it. If they can't be copied, ch
 
 ```stet
 var pair = Linked.new(english, german, links)
-var changes: List<Change<Text>> = [
+var changes: List<linked.Change<Text>> = [
   :replace(:left, Span(0, 1), ["We"]),
   :replace(:left, Span(5, 6), ["novel"]),
 ]
 
 if pair.revision_problem(changes) is some(problem) {
-  Console.print("{problem}")  // change 1 has a range that doesn't exist
+  Console.print("{problem}")
   if edit changes[1] is :replace(_, span, _) { span = Span(4, 5) }
 }
 
 if pair.revision_problem(changes) is none { pair.revise(changes) }
-Console.print(pair.items(:left).join(" "))  // We have read the novel
+Console.print(pair.items(:left).join(" "))
+```
+With the first example's words and links, it prints this:
+```text
+change 1 has a range that doesn't exist
+We have read the novel
 ```
 The answer holds until the pair or the list is changed. The other calls that take items succeed just when these are true:
 
@@ -136,9 +173,13 @@ When only so many items fit in a request, a subtitle or a page, `cut_into_pieces
 ```stet
 var pair = Linked.new(english, german, links)
 for piece in pair.cut_into_pieces(4) {
-  // "I have / Ich habe", and then "read the book / das Buch gelesen"
   Console.print("{piece.items(:left).join(" ")} / {piece.items(:right).join(" ")}")
 }
+```
+With the first example's words and links, it prints this:
+```text
+I have / Ich habe
+read the book / das Buch gelesen
 ```
 Pieces are filled from the front. Each ends at the furthest cut on offer that keeps both of its sides within the limit, so unlinked items go in the earlier piece as far as they fit, and no other choice of cuts would make fewer pieces. A piece is an ordinary pair, whose positions start from 0. It may have no items on one side, but never on both, so an empty pair gives no pieces. The items move into the pieces, and the pair is left empty and can be used again.
 
@@ -160,7 +201,7 @@ So on a long pair:
 - To change an item and keep its links, use `get` and not `replace`. To make many other changes throughout, use `revise`.
 - To follow a caret through a revision, `locate` the one item beside it, and not everything before it. The caret goes to the end of where the item before it went, or to the start of where the one after it went. A deleted item went nowhere, so then use the nearest one that's left. After splitting every fifth of 200,000 words, asking about each single item takes 20 ms in all, and about everything before each takes 15 s or more.
 - To find where it can be cut, call `cuts` once, and don't ask `can_cut` at each position. With 100,000 items a side, the one takes 6 ms, and the other 8 s or more.
-- To cut it into many pieces, use `cut_into_pieces`. With 100,000 items a side in 5,000 pieces, that takes 6 ms, and taking them off the front with `split_off` takes 2 s.
+- To cut it into many pieces, use `cut_into_pieces`. With 100,000 items a side in 5,000 pieces, that takes 6 ms, and taking them off the front with `split_off` takes 2 s or more.
 - To rewrite a long passage, `delete` it and `insert` the new one. A replacement, alone or in a revision, links every new item to every old partner, so for 10,000 linked words it makes 100 million links, in 1.5 GB.
 
 A call that takes out most of a sequence frees its memory, so it's cheap to keep small pieces of a long pair. A pair that shrinks a little at a time keeps its spare room, as a list does.
@@ -200,7 +241,7 @@ Refusals:
 - A call is refused only for one of these:
   - a position, range or cut that doesn't exist
   - a cut that would break a link
-  - a split into no pieces, or a merge of no items
+  - a split into no parts, or a merge of no items
   - a revision that has one of the listed faults or clashes
   - a limit that's below 1, or for `cut_into_pieces` one that no choice of cuts would fit
 - The checks in the table under Checking first are true just when their calls succeed.
@@ -211,10 +252,10 @@ Refusals:
 These rules are stated as claims, in the calls' own code and in proved.stet. All are checked for items of type Int, and the calls' own also for items that can't be copied, are recursive or hold a function. Apart from `==`, the code never looks inside an item.
 
 ## What's only tested
-- The wording of problems, and that the block that's named as over the limit is the first one.
-- That a program which adds the package can be released, and then gets the same answers as when it's only built. test/release_examples.sh tries this page's examples. test/release_every_call.sh tries every call, with items that can't be copied, are recursive or hold a function.
-- That a library which is built on the package can be added. test/add_small_library.sh and test/add_full_library.sh try a small one and one that makes every call. slow/add_each_call.sh, which is run by hand, tries each call by itself.
-- Speed. test/large.stet runs the calls on a million items a side, and fails if a check takes 10 s of CPU time, where each should take well under one. That catches one of those checks becoming quadratic, but not a few times slower. It doesn't time the slow uses that are described above. The times above were measured, and nothing checks them.
-- Memory. test/memory.stet makes small pairs from long ones by each call that can, and fails if they, a pair that was emptied into pieces or a revision's record hold on to the long ones' memory.
+- Tests check the wording of problems, and that the block that's named as over the limit is the first one.
+- Scripts check that a program which adds the package can be released, and then gets the same answers as when it's only built. test/release_examples.sh tries this page's examples, and compares what they print with what's shown here. test/release_every_call.sh tries every call, with items that can't be copied, are recursive or hold a function.
+- Scripts check that a library which is built on the package can be added. test/add_small_library.sh and test/add_full_library.sh try a small one and one that makes every call. slow/add_each_call.sh, which is run by hand, tries each call by itself.
+- For speed, test/large.stet runs the calls on a million items a side, and fails if a check takes 10 s of CPU time, where each should take well under one. That catches one of those checks becoming quadratic, but not a few times slower. It doesn't time the slow uses that are described above. The times above were measured, and nothing checks them.
+- For memory, test/memory.stet makes small pairs from long ones by each call that can, and fails if they, a pair that was emptied into pieces or a revision's record hold on to the long ones' memory.
 
 The tests also compare edits, revisions, projection, growth, cuts, pieces and the blocks over a limit with a plain model.

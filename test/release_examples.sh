@@ -4,15 +4,24 @@
 set -euo pipefail
 source test/importers/release.sh
 
-readme_example() {
-  awk -v wanted="$1" '/^```/ { inside = /stet/ && ++seen == wanted; next } inside' README.md
+# readme_block LANGUAGE NUMBER
+readme_block() {
+  awk -v fence='```'"$1" -v wanted="$2" \
+    '/^```/ { inside = $0 == fence && ++seen == wanted; next } inside' README.md
 }
 
 # The later examples are fragments, which use the first one's words and links.
 readme_fragment() {
-  readme_example 1 | sed '/var pair/,$d'
-  readme_example "$1" | sed 's/^./  &/'
+  readme_block stet 1 | sed '/var pair/,$d'
+  readme_block stet "$1" | sed 's/^./  &/'
   echo "}"
+}
+
+# expect_example NUMBER TITLE < SOURCE
+# The program has to print just what README.md shows after that example.
+expect_example() {
+  mapfile -t shown < <(readme_block text "$1")
+  expect_release "$2" "${shown[@]}"
 }
 
 # A program that runs these lines on a small pair.
@@ -34,16 +43,10 @@ $(printf '  %s\n' "$@")
 END
 }
 
-readme_example 1 | expect_release "the first example" "habe" "gelesen" "1..5" "read the phone book"
-
-readme_fragment 2 | expect_release "the example of a revision" \
-  "I've just read the phone book" "Ich habe gelesen das Buch" "I have" "0..1" "2..3"
-
-readme_fragment 3 | expect_release "the example of checking first" \
-  "change 1 has a range that doesn't exist" "We have read the novel"
-
-readme_fragment 4 | expect_release "the example of pieces" \
-  "I have / Ich habe" "read the book / das Buch gelesen"
+readme_block stet 1 | expect_example 1 "the first example"
+readme_fragment 2 | expect_example 2 "the example of a revision"
+readme_fragment 3 | expect_example 3 "the example of checking first"
+readme_fragment 4 | expect_example 4 "the example of pieces"
 
 steps 'pair.insert(:left, 1, [9])' 'show(pair)' |
   expect_release "insert" "[1, 9, 2] [3, 4] 0-0 2-1"
