@@ -62,9 +62,10 @@ pub fn Linked.revise(edit self, take changes: List<Change<T>>) -> ignorable Revi
   relink(edit @left.rows, edit @right.rows, lineages.left, lineages.right)
   record = Record { left: Trail(lineages.left.heirs), right: Trail(lineages.right.heirs) }
 
+  // These restate the steps' claims in terms of the record.
   proof heirs_are_linked(before, self, record)
   proof layout_is_recorded(before, self, :left, given, record)
-  proof layout_is_recorded(before, self, :right, given, record)
+  proof layout_is_recorded(before, self, :right, given, record)  // The sides are argued alike.
   Revision { removed, record }
 }
 

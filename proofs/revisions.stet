@@ -38,7 +38,7 @@ proof fn rank_is_the_order<T: Owned>(
     }
   } by {
     carrier_is_marked(a, marks, changes, side, size)
-    carrier_is_marked(b, marks, changes, side, size)
+    carrier_is_marked(b, marks, changes, side, size)  // The order depends on both carriers.
   }
 }
 
