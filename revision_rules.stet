@@ -41,9 +41,8 @@ spec fn names_clash<T: Owned>(problem: Problem, changes: [Change<T>]) -> Bool {
       or changes[second].runs_into(changes[first], clash))
 }
 
-// The rules ask this, and the code compares `Change.side`. That one is ordinary and generic, and a
-// `proved require` reaches `are_sound`, so using it there would stop a library that revises from
-// being added (the require rule in AGENTS.md).
+// A `proved require` reaches `are_sound`, and `Change.side` is ordinary and generic. Calling that
+// here would stop a library that revises from being added (the require rule in AGENTS.md).
 spec fn Change.is_on(self, side: Side) -> Bool {
   match self {
     :replace(own_side, _, _) | :move(own_side, _, _) => own_side == side

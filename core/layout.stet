@@ -4,7 +4,7 @@ import ./checks { impossible }
 import ./places { Span, any_has, has_slice }
 import ./trades { Trades }
 
-// A part of a revised sequence, which stands for the old items in `origin`. It's what one change
+// A stretch of a revised sequence, which stands for the old items in `origin`. It's what one change
 // puts in their place, or else one item that's kept.
 pub data Segment { origin: Span, change: Int? }
 
@@ -25,7 +25,7 @@ pub spec fn are_end_to_end(spans: [Span], size: Int) -> Bool {
   }) and every at in 0..size { any_has(spans, at) }
 }
 
-// What a segment is made of, added the old items and the new ones of each change.
+// What a segment is made of, given the old items and the new ones of each change.
 pub spec fn contents<T: Exact>(segment: Segment, items: [T], added: [List<T>]) -> [T] {
   if segment.change is some(number) {
     if 0 <= number < added.size { added[number] } else { [] }
